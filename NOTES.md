@@ -1,0 +1,14 @@
+# Notes
+
+## Open questions about the spec
+- **What does a definition cost?** The spec only says that it's paid for. Here it's a penny for each tile in it, and a penny for the code word that it defines.
+- **What is an "earlier" code?** Here it's one that stands higher in the codebook, whenever it was made. So a new code may replace a run inside an old definition. The codebook is listed shortest phrase first, which puts every code above those that contain it.
+- **Can the clerk always be beaten?** The spec doesn't promise it. Here he can, since a challenge that can't be met is no fun.
+
+## Rules that must always hold
+1. Expanding my code tiles gives back my aunt's message, word for word.
+2. No code contains itself, directly or through other codes.
+3. I pay a penny for each tile and each code word that's defined, and a move changes my bill by just what I was quoted.
+4. The clerk's price is the bill for a codebook that he can show me, for the same message.
+5. A hint never counts overlapping occurrences as separate savings.
+6. Every message that I'm given can be sent for less than the clerk's price.
