@@ -3,7 +3,11 @@ import extra/term_ui as ui
 import ./app { App }
 
 pub fn show(edit app: App) {
-  ui.panel("Pennies for the Telegram", height: :fill, () => ui.text(app.message.join(" ")))
+  ui.panel("Pennies for the Telegram", height: :fill, () => {
+    ui.label("Your bill: {app.telegram.bill()}d")
+    ui.text(app.telegram.read_back().join(" "))
+  })
+
   if ui.is_pressed(:char('q'), help: "quit") { ui.quit() }
   ui.key_help()
 }

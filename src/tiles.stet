@@ -1,0 +1,70 @@
+// The tiles that a message and its codebook are made of.
+
+// A code remembers the words that it was made to stand for. telegram.stet proves that looking its
+// number up in the codebook leads to those same words.
+pub data Code { number: Size, words: Frozen<List<Text>> } where words.value.size >= 2
+
+pub type Tile = word(Text) | code(Code)
+
+const code_words: List<Text> = [
+  "ACORN", "BADGER", "COMET", "DODO", "ELM", "FIG", "GROG", "HERON", "INK", "JAM", "KELP", "LARK",
+  "MOTH", "NEWT", "OTTER", "PLUM", "QUINCE", "ROOK", "SPRAT", "TOAD", "URN", "VOLE", "WREN",
+  "XEBEC", "YAK", "ZINC",
+]
+
+// After ZINC, the code words start again with ACORN2.
+pub fn code_word(number: Size) -> Text {
+  word = code_words[number % code_words.size]
+  lap = number / code_words.size
+  if lap == 0 { word } else { "{word}{lap + 1}" }
+}
+
+expect code_word(0) == "ACORN" and code_word(25) == "ZINC" and code_word(26) == "ACORN2"
+
+// What's printed on the tile.
+pub fn Tile.label(self) -> Text {
+  match self {
+    :word(word) => word
+    :code(code) => code_word(code.number)
+  }
+}
+
+pub fn Tile.is_code(self, number: Size) -> Bool { self is :code(code) and code.number == number }
+
+pub spec fn tile_meaning(tile: Tile) -> [Text] {
+  claim result.size >= 1
+
+  match tile {
+    :word(word) => [word]
+    :code(code) => code.words.value
+  }
+}
+
+// The words that these tiles are meant to stand for.
+pub spec fn meaning(tiles: [Tile]) -> [Text] {
+  claim result.size >= tiles.size
+
+  last = tiles.last() else return []
+  meaning(tiles[..tiles.size - 1]) + tile_meaning(last)
+}
+
+pub proof fn meaning_of_join(left: [Tile], right: [Tile]) {
+  claim meaning(left + right) == meaning(left) + meaning(right)
+}
+
+pub proof fn meaning_of_parts(tiles: [Tile], start: Int, end: Int) {
+  require 0 <= start <= end <= tiles.size
+  claim meaning(tiles)
+    == meaning(tiles[..start]) + meaning(tiles[start..end]) + meaning(tiles[end..])
+
+  meaning_of_join(tiles[..start], tiles[start..end])
+  meaning_of_join(tiles[..end], tiles[end..])
+}
+
+// One tile of several stands for fewer words than all of them do.
+pub proof fn part_is_shorter(tiles: [Tile], at: Int) {
+  require tiles.size >= 2, 0 <= at < tiles.size
+  claim tile_meaning(tiles[at]).size < meaning(tiles).size
+
+  meaning_of_parts(tiles, at, at + 1)
+}
