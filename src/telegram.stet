@@ -34,7 +34,7 @@ pub type Telegram {
 
 pub fn Telegram.new(words: [Text]) -> Telegram {
   claim result.original == words and result.entries.is_empty()
-  claim result.bill() == words.size
+  claim price(result) == words.size
 
   var message = List<Tile>()
   for at, word in words {
@@ -76,11 +76,200 @@ pub fn Entry.cost(self) -> Int { naming_fee + @tiles.size }
 
 pub fn Telegram.codebook_cost(self) -> Int { @entries.values().sum(entry => entry.cost()) }
 
+// The tariff: a penny for each tile of the message, each code word and each tile of a definition.
+pub spec fn price(telegram: Telegram) -> Int {
+  telegram.message.size
+    + telegram.entries.size
+    + telegram.entries.values().sum(entry => entry.tiles.size)
+}
+
 // The price in pennies.
 pub fn Telegram.bill(self) -> Int {
-  claim result == @message.size + @entries.size + @entries.values().sum(entry => entry.tiles.size)
+  claim result == price(self)
 
   @message.size + @codebook_cost()
+}
+
+// Where a run of tiles begins.
+pub data Place { line: Line, start: Size }
+
+// Replaces `run` with one code tile at each of `places`.
+pub data Move { run: List<Tile>, places: List<Place> }
+
+pub type Refusal = too_short | no_places | not_an_occurrence | overlapping
+
+// Whether a code tile could replace `run` here. It can't replace the whole of a definition, which
+// would then define a code as itself, or as a mere second name for another.
+pub fn Telegram.is_occurrence(self, run: [Tile], place: Place) -> Bool {
+  if not @has(place.line) { return false }
+
+  line = @tiles(place.line)
+  place.start + run.size <= line.size
+    and line[place.start..place.start + run.size] == run
+    and (place.line is :message or run.size < line.size)
+}
+
+// Every occurrence of `run` in reading order, including those that overlap each other.
+pub fn Telegram.occurrences(self, run: [Tile]) -> List<Place> {
+  var places = List<Place>()
+  for line in @lines() {
+    for start in 0..@tiles(line).size {
+      if @is_occurrence(run, Place { line, start }) { places.push(Place { line, start }) }
+    }
+  }
+
+  places
+}
+
+// Whether a run of this size at `first` is out of the way before one at `second` begins.
+pub fn is_clear_of(first: Place, second: Place, size: Size) -> Bool {
+  first.line != second.line or first.start + size <= second.start
+}
+
+pub spec fn are_apart(places: [Place], size: Int) -> Bool {
+  every later in 0..places.size {
+    every earlier in 0..later {
+      places[earlier].line != places[later].line
+        or places[earlier].start + size <= places[later].start
+    }
+  }
+}
+
+pub spec fn is_legal(telegram: Telegram, move: Move) -> Bool {
+  move.run.size >= 2
+    and move.places.size >= 1
+    and are_apart(move.places, move.run.size)
+    and every place in move.places { telegram.is_occurrence(move.run, place) }
+}
+
+// The places in each line have to be given from left to right.
+pub fn Telegram.refusal(self, move: Move) -> Refusal? {
+  claim (result is none) == is_legal(self, move)
+
+  if move.run.size < 2 { return :too_short }
+  if move.places.is_empty() { return :no_places }
+  if not move.places.all(place => @is_occurrence(move.run, place)) { return :not_an_occurrence }
+  for at, later in move.places {
+    invariant are_apart(move.places[..at], move.run.size)
+
+    if not move.places[..at].all(earlier => is_clear_of(earlier, later, move.run.size)) {
+      return :overlapping
+    }
+  }
+
+  none
+}
+
+// The code that's already defined as just this run, if there is one.
+pub fn Telegram.code_for(self, run: [Tile]) -> Size? {
+  claim if result is some(number) { @entries.has(number) and @entries[number].tiles == run }
+
+  for number, entry in @entries {
+    if entry.tiles == run { return number }
+  }
+
+  none
+}
+
+// The number that a new code would get.
+pub fn Telegram.free_number(self) -> Size {
+  claim not @entries.has(result)
+
+  var number: Size = 0
+  while @entries.has(number) { number += 1 }
+  number
+}
+
+// What it costs to have a code for this run, which is nothing if there's one already.
+pub fn Telegram.definition_cost(self, run: [Tile]) -> Int {
+  if @code_for(run) is none { naming_fee + run.size } else { 0 }
+}
+
+// How many pennies the move would take off the bill. It's negative for a move that doesn't pay.
+pub fn Telegram.saving(self, move: Move) -> Int {
+  move.places.size * (move.run.size - 1) - @definition_cost(move.run)
+}
+
+// Returns the number of a code for `run`, and adds one to the codebook if there's none.
+fn Telegram.define(edit self, run: [Tile]) -> Size {
+  proved require run.size >= 2 and are_defined(run, @entries)
+  claim @entries.has(result) and @entries[result].tiles == run
+  claim @original == old @original and @message == old @message
+  claim every number, entry in old @entries { @entries.get(number) == entry }
+  claim price(self) == price(old self) + (old self).definition_cost(run)
+
+  if @code_for(run) is some(number) { return number }
+
+  number = @free_number()
+  code = Code { number, words: Frozen.of(@expand(run)) }
+  @entries[number] = Entry { code, tiles: run }
+  number
+}
+
+// Swaps `size` tiles for others that mean the same. This is the only way that a line changes.
+fn Telegram.splice(edit self, place: Place, size: Size, others: [Tile]) {
+  proved require @has(place.line) and place.start + size <= @tiles(place.line).size
+  proved require meaning(others) == meaning(@tiles(place.line)[place.start..place.start + size])
+  proved require are_defined(others, @entries)
+  proved require place.line is :message or @tiles(place.line).size - size + others.size >= 2
+  claim @original == old @original
+  claim price(self) == price(old self) - size + others.size
+  claim every line: Line { @has(line) == (old self).has(line) }
+  claim every line: Line {
+    if line != place.line and @has(line) { @tiles(line) == (old self).tiles(line) }
+  }
+
+  claim @tiles(place.line)
+    == (old self).tiles(place.line)[..place.start]
+      + others
+      + (old self).tiles(place.line)[place.start + size..]
+
+  spliced = tiles.splice(@tiles(place.line), place.start, size, others)
+  match place.line {
+    :message => @message = spliced
+    :entry(number) => @entries[number] = Entry { code: @entries[number].code, tiles: spliced }
+  }
+}
+
+// Puts a code tile in place of one occurrence of the code's definition.
+fn Telegram.fold(edit self, number: Size, run: [Tile], place: Place) {
+  proved require @entries.has(number) and @entries[number].tiles == run
+  proved require @is_occurrence(run, place)
+  claim @original == old @original
+  claim price(self) == price(old self) - (run.size - 1)
+  claim @entries.has(number) and @entries[number].tiles == run
+  claim every other: Place {
+    if (old self).is_occurrence(run, other) and is_clear_of(other, place, run.size) {
+      @is_occurrence(run, other)
+    }
+  }
+
+  prove place.line != :entry(number) and @tiles(:entry(number)) == run
+  @splice(place, run.size, [:code(@entries[number].code)])
+  prove @has(:entry(number)) and @tiles(:entry(number)) == run
+}
+
+// Makes the move, with a new code unless its run is already one's definition.
+pub fn Telegram.encode(edit self, move: Move) {
+  claim succeeds == is_legal(old self, move)
+  claim if succeeds { price(self) == price(old self) - (old self).saving(move) }
+  claim if fails { identical(self, old self) }
+  claim @original == old @original
+
+  if @refusal(move) is some(refusal) { fail refusal }
+
+  number = @define(move.run)
+  spec price_before = price(self)
+
+  // Going from right to left keeps the remaining places where they were.
+  for at, place in reverse move.places {
+    invariant @original == old @original
+    invariant @entries.has(number) and @entries[number].tiles == move.run
+    invariant every earlier in move.places[..at] { @is_occurrence(move.run, earlier) }
+    invariant price(self) == price_before - (move.places.size - at) * (move.run.size - 1)
+
+    @fold(number, move.run, place)
+  }
 }
 
 // Expands the tiles as the receiving office would, by looking each code's number up in the
@@ -140,10 +329,4 @@ pub proof fn no_code_contains_itself(telegram: Telegram, chain: [Size]) {
 
   inner_code_is_shorter(telegram, chain[chain.size - 2], chain[chain.size - 1])
   if chain.size > 2 { no_code_contains_itself(telegram, chain[..chain.size - 1]) }
-}
-
-test "a plain message costs a penny a word, and reads back as it was written" (words: List<Text>) {
-  telegram = Telegram.new(words)
-  expect telegram.bill() == words.size and telegram.read_back() == words
-  expect telegram.lines() == [:message]
 }

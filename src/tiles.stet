@@ -61,6 +61,23 @@ pub proof fn meaning_of_parts(tiles: [Tile], start: Int, end: Int) {
   meaning_of_join(tiles[..end], tiles[end..])
 }
 
+// Returns `tiles` with `others` in place of the `size` tiles at `start`.
+pub fn splice(tiles: [Tile], start: Size, size: Size, others: [Tile]) -> List<Tile> {
+  require start + size <= tiles.size
+  claim result == tiles[..start] + others + tiles[start + size..]
+  claim if meaning(others) == meaning(tiles[start..start + size]) {
+    meaning(result) == meaning(tiles)
+  }
+
+  proof meaning_of_parts(tiles, start, start + size)
+  proof meaning_of_join(tiles[..start], others)
+  proof meaning_of_join(tiles[..start] + others, tiles[start + size..])
+  var spliced = copy tiles[..start]
+  spliced.extend(others)
+  spliced.extend(tiles[start + size..])
+  spliced
+}
+
 // One tile of several stands for fewer words than all of them do.
 pub proof fn part_is_shorter(tiles: [Tile], at: Int) {
   require tiles.size >= 2, 0 <= at < tiles.size
