@@ -206,6 +206,28 @@ fn Telegram.define(edit self, run: [Tile]) -> Size {
   number
 }
 
+spec fn uses_in(run: [Tile], number: Size) -> Int { run.count(tile => tile.is_code(number)) }
+
+proof fn uses_after_splice(run: [Tile], start: Int, end: Int, others: [Tile], number: Size) {
+  require 0 <= start <= end <= run.size
+  claim uses_in(run[..start] + others + run[end..], number)
+    == uses_in(run, number) - uses_in(run[start..end], number) + uses_in(others, number)
+
+  prove run == run[..start] + run[start..end] + run[end..]
+}
+
+spec fn use_total(telegram: Telegram, number: Size) -> Int {
+  uses_in(telegram.message, number)
+    + telegram.entries.values().sum(entry => uses_in(entry.tiles, number))
+}
+
+spec fn is_unused(telegram: Telegram, number: Size) -> Bool {
+  (every tile in telegram.message { not tile.is_code(number) })
+    and every _, entry in telegram.entries {
+      every tile in entry.tiles { not tile.is_code(number) }
+    }
+}
+
 // Swaps `size` tiles for others that mean the same. This is the only way that a line changes.
 fn Telegram.splice(edit self, place: Place, size: Size, others: [Tile]) {
   proved require @has(place.line) and place.start + size <= @tiles(place.line).size
@@ -214,6 +236,13 @@ fn Telegram.splice(edit self, place: Place, size: Size, others: [Tile]) {
   proved require place.line is :message or @tiles(place.line).size - size + others.size >= 2
   claim @original == old @original
   claim price(self) == price(old self) - size + others.size
+  claim every number: Size {
+    use_total(self, number)
+      == use_total(old self, number)
+        - uses_in((old self).tiles(place.line)[place.start..place.start + size], number)
+        + uses_in(others, number)
+  }
+
   claim every line: Line { @has(line) == (old self).has(line) }
   claim every line: Line {
     if line != place.line and @has(line) { @tiles(line) == (old self).tiles(line) }
@@ -225,6 +254,15 @@ fn Telegram.splice(edit self, place: Place, size: Size, others: [Tile]) {
       + (old self).tiles(place.line)[place.start + size..]
 
   spliced = tiles.splice(@tiles(place.line), place.start, size, others)
+  prove every number: Size {
+    uses_in(spliced, number)
+      == uses_in(@tiles(place.line), number)
+        - uses_in(@tiles(place.line)[place.start..place.start + size], number)
+        + uses_in(others, number)
+  } by {
+    uses_after_splice(@tiles(place.line), place.start, place.start + size, others, number)
+  }
+
   match place.line {
     :message => @message = spliced
     :entry(number) => @entries[number] = Entry { code: @entries[number].code, tiles: spliced }
@@ -270,6 +308,82 @@ pub fn Telegram.encode(edit self, move: Move) {
 
     @fold(number, move.run, place)
   }
+}
+
+// How many tiles of this code there are, in the message and in definitions.
+pub fn Telegram.use_count(self, number: Size) -> Int {
+  claim result == use_total(self, number)
+
+  @message.count(tile => tile.is_code(number))
+    + @entries.values().sum(entry => entry.tiles.count(tile => tile.is_code(number)))
+}
+
+// How many pennies the code saves, compared with spelling it out everywhere. It's negative for a
+// code that doesn't pay for its entry.
+pub fn Telegram.worth(self, number: Size) -> Int {
+  require @entries.has(number)
+
+  entry = @entries[number]
+  @use_count(number) * (entry.tiles.size - 1) - entry.cost()
+}
+
+// Puts a code's definition in place of one of its tiles.
+pub fn Telegram.spell_out(edit self, number: Size, place: Place) {
+  require @has(place.line) and place.start < @tiles(place.line).size
+  require @tiles(place.line)[place.start].is_code(number)
+  claim @original == old @original
+  claim @entries.has(number) and (old @entries).has(number)
+  claim @entries[number].tiles == (old @entries)[number].tiles
+  claim price(self) == price(old self) + @entries[number].tiles.size - 1
+  claim use_total(self, number) == use_total(old self, number) - 1
+
+  definition = copy @entries[number].tiles
+  proof is_not_in_own_definition(self, number)
+  prove place.line != :entry(number) and @tiles(:entry(number)) == definition
+  @splice(place, 1, definition)
+  prove @has(:entry(number)) and @tiles(:entry(number)) == definition
+}
+
+fn Telegram.find_use(self, number: Size) -> Place? {
+  claim if result is some(place) {
+    @has(place.line)
+      and place.start < @tiles(place.line).size
+      and @tiles(place.line)[place.start].is_code(number)
+  }
+
+  claim if result is none { is_unused(self, number) }
+
+  if @message.find_where(tile => tile.is_code(number)) is some(start) {
+    return Place { line: :message, start }
+  }
+
+  for outer, entry in @entries {
+    if entry.tiles.find_where(tile => tile.is_code(number)) is some(start) {
+      return Place { line: :entry(outer), start }
+    }
+  }
+
+  none
+}
+
+// Spells a code out everywhere, and takes it out of the codebook.
+pub fn Telegram.strike(edit self, number: Size) {
+  require @entries.has(number)
+  claim @original == old @original and not @entries.has(number)
+  claim price(self) == price(old self) + (old self).worth(number)
+
+  spec growth = @entries[number].tiles.size - 1
+  spec price_after = price(self) + use_total(self, number) * growth
+  while @find_use(number) is some(place) {
+    invariant @original == old @original
+    invariant @entries.has(number) and @entries[number].tiles.size - 1 == growth
+    invariant price(self) + use_total(self, number) * growth == price_after
+
+    @spell_out(number, place)
+  }
+
+  prove use_total(self, number) == 0
+  @entries.swap_remove(number)
 }
 
 // Expands the tiles as the receiving office would, by looking each code's number up in the
@@ -318,6 +432,13 @@ proof fn inner_code_is_shorter(telegram: Telegram, outer: Size, inner: Size) {
   } by {
     tiles.part_is_shorter(definition, at)
   }
+}
+
+proof fn is_not_in_own_definition(telegram: Telegram, number: Size) {
+  require telegram.entries.has(number)
+  claim every tile in telegram.entries[number].tiles { not tile.is_code(number) }
+
+  if contains(telegram, number, number) { inner_code_is_shorter(telegram, number, number) }
 }
 
 // Going from a code to one that it contains, however many times, never leads back to the first.

@@ -65,3 +65,86 @@ test "a move needs two tiles, and somewhere that they occur" {
   place = each(in_message(2), in_message(3), in_message(99), in_entry(0, 0))
   expect telegram.refusal(Move { run, places: [place] }) == :not_an_occurrence
 }
+
+fn nested() -> Telegram {
+  var telegram = plain("a b c a b c a b")
+  telegram.encode(Move { run: run_of("a b"), places: telegram.occurrences(run_of("a b")) })
+  telegram.encode(Move { run: telegram.message[..2], places: [in_message(0), in_message(2)] })
+  telegram
+}
+
+test "spelling one tile out opens one level, and leaves the other tiles alone" {
+  var telegram = nested()
+  telegram.spell_out(1, in_message(1))
+  expect written(telegram) == "BADGER ACORN c ACORN; ACORN = a b; BADGER = ACORN c"
+}
+
+test "striking a code out spells it out in definitions too, and frees its code word" {
+  var telegram = nested()
+  expect telegram.use_count(0) == 2 and telegram.worth(0) == -1 and telegram.bill() == 9
+  telegram.strike(0)
+  expect written(telegram) == "BADGER BADGER a b; BADGER = a b c" and telegram.bill() == 8
+  expect telegram.free_number() == 0
+}
+
+// The numbers choose among whatever the telegram has at that point.
+type Step = encode(u8, u8, u8, u8) | spell_out(u8, u8) | strike(u8)
+
+fn take_step(edit telegram: Telegram, step: Step) {
+  lines = telegram.lines()
+  match step {
+    :encode(line, start, size, skipped) => {
+      rest = telegram.tiles(lines[line % lines.size]).last_items(2 + start % 16)
+      run = copy rest.first_items(2 + size % 3)
+      var places = List<Place>()
+      for at, place in telegram.occurrences(run) {
+        is_clear = places.all(earlier => is_clear_of(earlier, place, run.size))
+        if is_clear and at != skipped % 4 { places.push(place) }
+      }
+
+      move = Move { run, places }
+      if run.size < 2 {
+        expect telegram.encode(move) fails :too_short  // The whole message has become one tile.
+      } else if places.is_empty() {
+        expect telegram.encode(move) fails :no_places
+      } else {
+        telegram.encode(move)
+      }
+    }
+    :spell_out(line, start) => {
+      chosen = lines[line % lines.size]
+      place = Place { line: chosen, start: start % telegram.tiles(chosen).size }
+      if telegram.tiles(chosen)[place.start] is :code(code) {
+        telegram.spell_out(code.number, place)
+      }
+    }
+    :strike(line) => if lines[line % lines.size] is :entry(number) { telegram.strike(number) }
+  }
+}
+
+// Decodes from the printed form alone. It reads the codebook from the top, so it fails if an entry
+// uses a code that isn't above it.
+fn decode(printed: Str) -> Text {
+  parts = printed.split_text("; ").list()
+  var known = Map.of_pairs([(Text("a"), Text("a")), (Text("b"), Text("b"))])
+  for entry in parts[1..] {
+    (name, some(definition)) = entry.cut_text(" = ") else panic("an entry has no definition")
+    expect not known.has(name)
+    known[name] = definition.words().map(label => known[label]).join(" ")
+  }
+
+  parts[0].words().map(label => known[label]).join(" ")
+}
+
+test "after any steps, what's printed decodes to the message and adds up to the bill" (
+  steps: List<Step>,
+) {
+  text = "a b a b a a a b a b b a b a b a a a"
+  var telegram = plain(text)
+  for step in steps {
+    take_step(edit telegram, step)
+    printed = written(telegram)
+    expect decode(printed) == text
+    expect telegram.bill() == printed.replace(" =", "").words().count()
+  }
+}
