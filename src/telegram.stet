@@ -109,16 +109,19 @@ pub fn Telegram.is_occurrence(self, run: [Tile], place: Place) -> Bool {
     and (place.line is :message or run.size < line.size)
 }
 
-// Every occurrence of `run` in reading order, including those that overlap each other.
-pub fn Telegram.occurrences(self, run: [Tile]) -> List<Place> {
+// The place of every tile, in reading order.
+pub fn Telegram.places(self) -> List<Place> {
   var places = List<Place>()
   for line in @lines() {
-    for start in 0..@tiles(line).size {
-      if @is_occurrence(run, Place { line, start }) { places.push(Place { line, start }) }
-    }
+    for start in 0..@tiles(line).size { places.push(Place { line, start }) }
   }
 
   places
+}
+
+// Every occurrence of `run` in reading order, including those that overlap each other.
+pub fn Telegram.occurrences(self, run: [Tile]) -> List<Place> {
+  @places().filter(place => @is_occurrence(run, place))
 }
 
 // Whether a run of this size at `first` is out of the way before one at `second` begins.

@@ -1,0 +1,126 @@
+// The clerk. He always takes the largest saving in sight and never looks ahead, which is how he can
+// be beaten.
+import ./telegram { Move, Place, Telegram, are_apart, is_clear_of, is_legal, price }
+import ./tiles { Tile }
+
+pub type Advice = encode(Move) | strike(Size)
+pub data Hint { advice: Advice, saving: Int }
+
+// Keeps each of the candidates that's an occurrence of the run and is clear of those already kept.
+// In reading order, that keeps as many as there can be.
+fn move_for(telegram: Telegram, run: [Tile], candidates: [Place]) -> Move {
+  claim result.run == run and are_apart(result.places, run.size)
+  claim every place in result.places { telegram.is_occurrence(run, place) }
+
+  var places = List<Place>()
+  for place in candidates {
+    invariant are_apart(places, run.size)
+    invariant every kept in places { telegram.is_occurrence(run, kept) }
+
+    if telegram.is_occurrence(run, place)
+        and places.all(kept => is_clear_of(kept, place, run.size)) {
+      places.push(place)
+    }
+  }
+
+  Move { run, places }
+}
+
+// Splits places by the tile that's `offset` tiles on from each, and drops those that are left
+// alone.
+fn split_by_tile(telegram: Telegram, places: [Place], offset: Size) -> List<List<Place>> {
+  long_enough = places.filter(place => place.start + offset < telegram.tiles(place.line).size)
+  groups = long_enough.group_by(place => telegram.tiles(place.line)[place.start + offset])
+  groups.values().filter(group => group.size >= 2)
+}
+
+// Every run that comes twice or more, as its size and the places where it begins.
+fn repeats(telegram: Telegram) -> List<(Size, List<Place>)> {
+  var found = List<(Size, List<Place>)>()
+  var groups = split_by_tile(telegram, telegram.places(), 0), size: Size = 1
+  while not groups.is_empty() {
+    groups = groups.flat_map(group => split_by_tile(telegram, group, size))
+    size += 1
+    for group in groups { found.push((size, group)) }
+  }
+
+  found
+}
+
+// For each run that it would pay to code, the move that saves most.
+pub fn paying_moves(telegram: Telegram) -> List<Move> {
+  claim every move in result { is_legal(telegram, move) and telegram.saving(move) > 0 }
+
+  var moves = List<Move>()
+  for (size, places) in repeats(telegram) {
+    invariant every move in moves { is_legal(telegram, move) and telegram.saving(move) > 0 }
+
+    run = telegram.tiles(places[0].line)[places[0].start..places[0].start + size]
+    move = move_for(telegram, run, places)
+    if run.size >= 2 and telegram.saving(move) > 0 { moves.push(move) }
+  }
+
+  moves
+}
+
+spec fn is_honest(telegram: Telegram, hint: Hint) -> Bool {
+  hint.saving > 0 and match hint.advice {
+    :encode(move) => is_legal(telegram, move) and hint.saving == telegram.saving(move)
+    :strike(number) => telegram.entries.has(number) and hint.saving == -telegram.worth(number)
+  }
+}
+
+// The one step that saves most, or none if no step saves anything.
+pub fn hint(telegram: Telegram) -> Hint? {
+  claim if result is some(given) { is_honest(telegram, given) }
+
+  var best: Hint? = none
+  if paying_moves(telegram).max_by(move => telegram.saving(move)) is some(move) {
+    best = Hint { advice: :encode(move), saving: telegram.saving(move) }
+  }
+
+  for number, _ in telegram.entries {
+    invariant if best is some(given) { is_honest(telegram, given) }
+
+    saving = -telegram.worth(number)
+    if saving > (best?.saving else 0) { best = Hint { advice: :strike(number), saving } }
+  }
+
+  best
+}
+
+// No tile is counted in two of a hint's places.
+pub proof fn hints_never_overlap(telegram: Telegram, first: Size, second: Size, tile: Size) {
+  claim if hint(telegram) is some(given)
+      and given.advice is :encode(move)
+      and first < second < move.places.size {
+    not (move.places[first].line == move.places[second].line
+      and move.places[first].start <= tile < move.places[first].start + move.run.size
+      and move.places[second].start <= tile < move.places[second].start + move.run.size)
+  }
+}
+
+fn follow(edit telegram: Telegram, hint: Hint) {
+  proved require is_honest(telegram, hint)
+  claim succeeds and price(telegram) == price(old telegram) - hint.saving
+  claim telegram.original == (old telegram).original
+
+  match hint.advice {
+    :encode(move) => telegram.encode(move) catch _ { panic("a hint's move is legal") }
+    :strike(number) => telegram.strike(number)
+  }
+}
+
+// Follows his own hints until he has none left.
+pub fn shorten(telegram: Telegram) -> Telegram {
+  claim result.original == telegram.original and price(result) <= price(telegram)
+
+  var shortened = telegram
+  while hint(shortened) is some(next) {
+    invariant shortened.original == telegram.original and price(shortened) <= price(telegram)
+
+    follow(edit shortened, next)
+  }
+
+  shortened
+}
