@@ -1,11 +1,6 @@
 // The state of a sitting. This module knows nothing about the screen.
-import random
-import ./aunt
-import ./telegram { Telegram }
+import ./puzzle { Puzzle }
 
-pub type App { pub readonly seed: u32, pub readonly telegram: Telegram }
+pub type App { pub readonly seed: u32, pub readonly puzzle: Puzzle }
 
-pub fn App.new(seed: u32) -> App {
-  var rng = random.new(seed)
-  App { seed, telegram: Telegram(aunt.compose(edit rng, 5)) }
-}
+pub fn App.new(seed: u32) -> App { App { seed, puzzle: Puzzle(seed, 0) } }

@@ -4,8 +4,8 @@ import ./app { App }
 
 pub fn show(edit app: App) {
   ui.panel("Pennies for the Telegram", height: :fill, () => {
-    ui.label("Your bill: {app.telegram.bill()}d")
-    ui.text(app.telegram.read_back().join(" "))
+    ui.label("Your bill: {app.puzzle.plain.bill()}d. The clerk's: {app.puzzle.clerks.bill()}d")
+    ui.text(app.puzzle.plain.read_back().join(" "))
   })
 
   if ui.is_pressed(:char('q'), help: "quit") { ui.quit() }
