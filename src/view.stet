@@ -1,13 +1,62 @@
 // What the screen shows, and what each key does.
 import extra/term_ui as ui
+import extra/tui { Run, Style }
 import ./app { App }
+import ./board { muted }
+import ./desk { Desk, Direction }
+import ./layout
 
+const bold = Style { bold: true }
+
+// This runs again after every key, so the state only changes inside handlers.
 pub fn show(edit app: App) {
-  ui.panel("Pennies for the Telegram", height: :fill, () => {
-    ui.label("Your bill: {app.puzzle.plain.bill()}d. The clerk's: {app.puzzle.clerks.bill()}d")
-    ui.text(app.puzzle.plain.read_back().join(" "))
+  header(app)
+  tile_board(edit app.desk)
+  if ui.is_pressed(:char('q')) { ui.quit() }
+  footer([], [("←↑↓→", "move"), ("q", "quit")])
+}
+
+fn header(app: App) {
+  ui.row(padding: (1, 0), style: Style { color: :numbered(231), background: :numbered(88) }, () => {
+    ui.label("PENNIES FOR THE TELEGRAM", style: bold)
+    ui.spacer()
+    ui.label("seed {app.seed}")
   })
 
-  if ui.is_pressed(:char('q'), help: "quit") { ui.quit() }
-  ui.key_help()
+  ui.row(gap: 3, padding: (1, 0), () => {
+    ui.label("Your bill {app.desk.telegram.bill()}d", style: bold)
+    ui.label("Clerk {app.puzzle.clerks.bill()}d")
+    ui.label("Postmistress {app.puzzle.record.bill()}d")
+  })
+}
+
+// The status and the keys always take the same room, so that the board holds still.
+fn footer(take status: List<Run>, keys: [(Str, Str)]) {
+  ui.separator()
+  ui.column(height: :fixed(2), padding: (1, 0), () => ui.styled_text(status))
+
+  // Spaces that don't break keep each key on the same row as what it does.
+  legend = keys.flat_map(((key, action)) => [
+    Run { text: key, style: Style { color: :cyan, bold: true } },
+    Run { text: " {action}".replace(" ", "\u{a0}") + "  ", style: muted },
+  ])
+  ui.column(height: :fixed(2), padding: (1, 0), () => ui.styled_text(legend))
+}
+
+fn tile_board(edit desk: Desk) {
+  ui.with_size((columns, rows) => {
+    if ui.is_pressed(:left) { desk.step(:back) }
+    if ui.is_pressed(:right) { desk.step(:forward) }
+    if ui.is_pressed(:up) { change_row(edit desk, :back, columns, rows) }
+    if ui.is_pressed(:down) { change_row(edit desk, :forward, columns, rows) }
+    if ui.is_pressed(:home) { desk.jump(:back) }
+    if ui.is_pressed(:end) { desk.jump(:forward) }
+    if ui.is_pressed(:tab) { desk.switch_section() }
+    ui.canvas((edit frame) => board.draw(edit frame, desk))
+  })
+}
+
+fn change_row(edit desk: Desk, direction: Direction, columns: Size, rows: Size) {
+  laid = layout.rows(desk.telegram, columns, rows)
+  if layout.neighbor(laid, desk.cursor, direction) is some(place) { desk.move_to(place) }
 }

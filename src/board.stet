@@ -1,0 +1,96 @@
+// Draws the message and its codebook as tiles.
+import extra/tui { Color, Frame, Style }
+import ./desk { Desk }
+import ./layout { Cell }
+import ./telegram { Telegram }
+import ./tiles { Tile }
+
+pub const muted = Style { dim: true }
+
+// Neighboring words have different shades, to show where one tile ends.
+const papers: [Color; 2] = [:numbered(230), :numbered(223)]
+
+const inks: [Color; 8] = [
+  :numbered(124),
+  :numbered(25),
+  :numbered(90),
+  :numbered(130),
+  :numbered(30),
+  :numbered(161),
+  :numbered(57),
+  :numbered(64),
+]
+
+fn code_style(number: Size) -> Style {
+  Style { color: :numbered(231), background: inks[number % inks.size], bold: true }
+}
+
+fn tile_style(tile: Tile, position: Size) -> Style {
+  match tile {
+    :word(_) => Style { color: :numbered(16), background: papers[position % 2] }
+    :code(code) => code_style(code.number)
+  }
+}
+
+// Whatever the cursor is on is in reverse video, so that it shows on a terminal without colors.
+fn lit(color: u8) -> Style {
+  Style { color: :numbered(color), background: :numbered(16), reverse: true, bold: true }
+}
+
+fn draw_tile(edit frame: Frame, row: Int, desk: Desk, cell: Cell) {
+  tile = desk.telegram.tiles(cell.place.line)[cell.place.start]
+  style = if cell.place == desk.cursor { lit(214) } else { tile_style(tile, cell.place.start) }
+  frame.put(cell.column, row, " {tile.label()} ", style)
+}
+
+fn draw_heading(edit frame: Frame, row: Int, title: Str, pennies: Int) {
+  frame.put(0, row, "─".repeat(frame.columns), muted)
+  frame.put(2, row, " {title} {pennies}d ", Style { bold: true })
+}
+
+// Says what a saving comes to, even if it's nothing or less.
+pub fn describe_saving(pennies: Int) -> tui.Run {
+  if pennies > 0 {
+    tui.Run { text: "saves {pennies}d", style: Style { color: :green } }
+  } else if pennies == 0 {
+    tui.Run { text: "saves nothing", style: Style { color: :yellow } }
+  } else {
+    tui.Run { text: "wastes {-pennies}d", style: Style { color: :red } }
+  }
+}
+
+fn draw_entry_margins(edit frame: Frame, row: Int, telegram: Telegram, number: Size) {
+  frame.put(1, row, " {tiles.code_word(number)} ", code_style(number))
+  frame.put(layout.name_width - 1, row, "=", muted)
+  if layout.has_notes(frame.columns) {
+    uses = tui.Run { text: "{telegram.use_count(number)}× ".pad_start(5), style: muted }
+    frame.put_row(frame.columns - layout.note_width, row, [
+      uses,
+      describe_saving(telegram.worth(number)),
+    ])
+  }
+}
+
+pub fn draw(edit frame: Frame, desk: Desk) {
+  telegram = desk.telegram
+  rows = layout.rows(telegram, frame.columns, frame.rows)
+  first = layout.first_visible(rows.size, layout.locate(rows, desk.cursor).0, frame.rows)
+  for at, row in rows[first..].first_items(frame.rows) {
+    match row {
+      :blank => {}
+      :message_heading => draw_heading(edit frame, at, "Message", telegram.message.size)
+      :codebook_heading => draw_heading(edit frame, at, "Codebook", telegram.codebook_cost())
+      :tiles(cells) => {
+        if cells[0].place.line is :entry(number) and cells[0].place.start == 0 {
+          draw_entry_margins(edit frame, at, telegram, number)
+        }
+
+        for cell in cells { draw_tile(edit frame, at, desk, cell) }
+      }
+    }
+  }
+
+  // The tiles leave the last column free for these.
+  if first > 0 { frame.put(frame.columns - 1, 0, "▲", Style {}) }
+  if first + frame.rows < rows.size { frame.put(frame.columns - 1, frame.rows - 1, "▼", Style {}) }
+}
