@@ -2,7 +2,7 @@
 import extra/tui { Color, Frame, Style }
 import ./desk { Desk }
 import ./layout { Cell }
-import ./telegram { Telegram }
+import ./telegram { Place, Telegram }
 import ./tiles { Tile }
 
 pub const muted = Style { dim: true }
@@ -37,10 +37,58 @@ fn lit(color: u8) -> Style {
   Style { color: :numbered(color), background: :numbered(16), reverse: true, bold: true }
 }
 
-fn draw_tile(edit frame: Frame, row: Int, desk: Desk, cell: Cell) {
-  tile = desk.telegram.tiles(cell.place.line)[cell.place.start]
-  style = if cell.place == desk.cursor { lit(214) } else { tile_style(tile, cell.place.start) }
-  frame.put(cell.column, row, " {tile.label()} ", style)
+// A run of tiles that stands out. Its brackets say the same as its color does.
+type Mark { place: Place, size: Size, style: Style, brackets: (Char, Char) }
+
+fn tinted(color: u8) -> Style { Style { color: :numbered(16), background: :numbered(color) } }
+
+fn offered(place: Place, size: Size, style: Style = tinted(153)) -> Mark {
+  Mark { place, size, style, brackets: ('(', ')') }
+}
+
+fn ticked(place: Place, size: Size, style: Style = tinted(114)) -> Mark {
+  Mark { place, size, style, brackets: ('[', ']') }
+}
+
+// Where marks overlap, the later one shows.
+fn marks(desk: Desk) -> List<Mark> {
+  if desk.selection() is some((place, run)) {
+    var echoes = desk.telegram.occurrences(run).map(other => offered(other, run.size))
+    echoes.push(ticked(place, run.size, lit(214)))
+    return echoes
+  }
+
+  :choosing(choice) = desk.mode
+    else return [Mark { place: desk.cursor, size: 1, style: lit(214), brackets: (' ', ' ') }]
+
+  size = choice.run.size
+  var found = choice.candidates.filter(place => not choice.is_blocked(place)).map(place => {
+    if choice.is_ticked(place) { ticked(place, size) } else { offered(place, size) }
+  })
+
+  found.push(
+    if choice.is_ticked(desk.cursor) {
+      ticked(desk.cursor, size, lit(46))
+    } else {
+      offered(desk.cursor, size, lit(45))
+    }
+  )
+  found
+}
+
+fn Mark.covers(self, place: Place) -> Bool {
+  place.line == @place.line and @place.start <= place.start < @place.start + @size
+}
+
+fn draw_tile(edit frame: Frame, row: Int, telegram: Telegram, cell: Cell, marked: [Mark]) {
+  start = cell.place.start
+  tile = telegram.tiles(cell.place.line)[start]
+  mark = marked.last_where(other => other.covers(cell.place))
+    else return frame.put(cell.column, row, " {tile.label()} ", tile_style(tile, start))
+
+  opening = if start == mark.place.start { mark.brackets.0 } else { ' ' }
+  closing = if start == mark.place.start + mark.size - 1 { mark.brackets.1 } else { ' ' }
+  frame.put(cell.column, row, "{opening}{tile.label()}{closing}", mark.style)
 }
 
 fn draw_heading(edit frame: Frame, row: Int, title: Str, pennies: Int) {
@@ -73,6 +121,7 @@ fn draw_entry_margins(edit frame: Frame, row: Int, telegram: Telegram, number: S
 
 pub fn draw(edit frame: Frame, desk: Desk) {
   telegram = desk.telegram
+  marked = marks(desk)
   rows = layout.rows(telegram, frame.columns, frame.rows)
   first = layout.first_visible(rows.size, layout.locate(rows, desk.cursor).0, frame.rows)
   for at, row in rows[first..].first_items(frame.rows) {
@@ -85,7 +134,7 @@ pub fn draw(edit frame: Frame, desk: Desk) {
           draw_entry_margins(edit frame, at, telegram, number)
         }
 
-        for cell in cells { draw_tile(edit frame, at, desk, cell) }
+        for cell in cells { draw_tile(edit frame, at, telegram, cell, marked) }
       }
     }
   }

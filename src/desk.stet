@@ -1,12 +1,21 @@
 // The player's work on one telegram. This module knows nothing about the screen.
+import ./choice { Choice }
 import ./telegram { Place, Telegram }
 import ./tiles { Tile }
 
 pub type Direction = back | forward
 
+pub type Mode =
+  | browsing
+  | selecting(anchor: Size)  // The run reaches from this tile to the cursor, in the cursor's line.
+  | choosing(Choice)         // The cursor is at the start of one of the candidates.
+
 pub type Desk {
   pub readonly telegram: Telegram,
   pub readonly cursor: Place = Place { line: :message, start: 0 },
+  pub readonly mode: Mode = :browsing,
+  // What the last key did, or why it did nothing.
+  pub notice: Text = "",
 }
 
 pub fn Desk.new(take telegram: Telegram) -> Desk {
@@ -18,7 +27,13 @@ pub fn Desk.new(take telegram: Telegram) -> Desk {
 pub fn Desk.tile(self) -> Tile { @telegram.tiles(@cursor.line)[@cursor.start] }
 
 // The places that the cursor can go to, in reading order.
-fn Desk.stops(self) -> List<Place> { @telegram.places() }
+fn Desk.stops(self) -> List<Place> {
+  match @mode {
+    :browsing => @telegram.places()
+    :selecting(_) => @telegram.places().filter(place => place.line == @cursor.line)
+    :choosing(choice) => choice.candidates
+  }
+}
 
 // Moves the cursor, unless it can't go there.
 pub fn Desk.move_to(edit self, place: Place) {
@@ -41,4 +56,60 @@ pub fn Desk.jump(edit self, direction: Direction) {
 pub fn Desk.switch_section(edit self) {
   line = if @cursor.line is :message { @telegram.lines().get(1) else return } else { :message }
   @move_to(Place { line, start: 0 })
+}
+
+// The run that's being selected, and where it begins.
+pub fn Desk.selection(self) -> (Place, List<Tile>)? {
+  :selecting(anchor) = @mode else return none
+  (first, last) = (min(anchor, @cursor.start), max(anchor, @cursor.start))
+  (Place { line: @cursor.line, start: first }, copy @telegram.tiles(@cursor.line)[first..last + 1])
+}
+
+pub fn Desk.start_selection(edit self) { @mode = :selecting(@cursor.start) }
+
+pub fn Desk.cancel(edit self) { @mode = :browsing }
+
+// The selected occurrence and as many others as fit around it, or none if there's nothing to code.
+pub fn Desk.proposal(self) -> Choice? {
+  (place, run) = try @selection()
+  candidates = @telegram.occurrences(run)
+  if run.size < 2 or candidates.is_empty() { return none }
+
+  var choice = Choice(run, candidates)
+  if choice.candidates.has(place) { choice.toggle(place) }  // A whole definition isn't one.
+  choice.tick_rest()
+  choice
+}
+
+pub fn Desk.finish_selection(edit self) {
+  (place, run) = @selection() else return
+  if @proposal() is some(choice) {
+    @cursor = if choice.is_ticked(place) { place } else { choice.candidates[0] }
+    @mode = :choosing(choice)
+  } else if run.size < 2 {
+    @notice = "A code stands for two tiles or more. Stretch the run with the arrows."
+  } else {
+    @notice = "A code can't contain itself, and there's nowhere else to use this one."
+  }
+}
+
+pub fn Desk.toggle(edit self) {
+  if edit @mode is :choosing(choice) { choice.toggle(@cursor) }
+}
+
+// Replaces the ticked occurrences.
+pub fn Desk.confirm(edit self) {
+  :choosing(choice) = @mode else return
+  move = choice.move()
+  if move.places.is_empty() {
+    @notice = "Tick at least one place, or press Esc."
+    return
+  }
+
+  // The cursor lands on a new code tile, which those before it in its line have pulled leftward.
+  landing = if choice.is_ticked(@cursor) { @cursor } else { move.places[0] }
+  earlier = move.places.count(place => place.line == landing.line and place.start < landing.start)
+  @telegram.encode(move) catch _ { panic("ticked places are occurrences that don't overlap") }
+  @cursor = Place { line: landing.line, start: landing.start - earlier * (move.run.size - 1) }
+  @mode = :browsing
 }

@@ -5,15 +5,55 @@ import ./app { App }
 import ./board { muted }
 import ./desk { Desk, Direction }
 import ./layout
+import ./status
 
 const bold = Style { bold: true }
 
 // This runs again after every key, so the state only changes inside handlers.
 pub fn show(edit app: App) {
+  // A notice lasts until the next key.
+  ui.intercept_keys(_ => {
+    app.desk.notice.clear()
+    false
+  })
+
   header(app)
   tile_board(edit app.desk)
+  match app.desk.mode {
+    :browsing => browsing(edit app)
+    :selecting(_) => selecting(edit app.desk)
+    :choosing(_) => choosing(edit app.desk)
+  }
+
   if ui.is_pressed(:char('q')) { ui.quit() }
-  footer([], [("←↑↓→", "move"), ("q", "quit")])
+}
+
+fn browsing(edit app: App) {
+  edit desk = app.desk
+  if ui.is_pressed(:char(' ')) or ui.is_pressed(:enter) { desk.start_selection() }
+  footer(status.of(desk), [("←↑↓→", "move"), ("Space", "start a run"), ("q", "quit")])
+}
+
+fn selecting(edit desk: Desk) {
+  if ui.is_pressed(:char(' ')) or ui.is_pressed(:enter) { desk.finish_selection() }
+  if ui.is_pressed(:escape) { desk.cancel() }
+  footer(status.of(desk), [
+    ("←↑↓→", "stretch the run"),
+    ("Space", "end it here"),
+    ("Esc", "cancel"),
+  ])
+}
+
+fn choosing(edit desk: Desk) {
+  if ui.is_pressed(:char(' ')) { desk.toggle() }
+  if ui.is_pressed(:enter) { desk.confirm() }
+  if ui.is_pressed(:escape) { desk.cancel() }
+  footer(status.of(desk), [
+    ("←→", "next place"),
+    ("Space", "tick or untick"),
+    ("Enter", "replace the [ticked] ones"),
+    ("Esc", "cancel"),
+  ])
 }
 
 fn header(app: App) {
@@ -31,9 +71,9 @@ fn header(app: App) {
 }
 
 // The status and the keys always take the same room, so that the board holds still.
-fn footer(take status: List<Run>, keys: [(Str, Str)]) {
+fn footer(take message: List<Run>, keys: [(Str, Str)]) {
   ui.separator()
-  ui.column(height: :fixed(2), padding: (1, 0), () => ui.styled_text(status))
+  ui.column(height: :fixed(2), padding: (1, 0), () => ui.styled_text(message))
 
   // Spaces that don't break keep each key on the same row as what it does.
   legend = keys.flat_map(((key, action)) => [
@@ -57,6 +97,8 @@ fn tile_board(edit desk: Desk) {
 }
 
 fn change_row(edit desk: Desk, direction: Direction, columns: Size, rows: Size) {
+  if desk.mode is :choosing(_) { return desk.step(direction) }
+
   laid = layout.rows(desk.telegram, columns, rows)
   if layout.neighbor(laid, desk.cursor, direction) is some(place) { desk.move_to(place) }
 }

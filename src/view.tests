@@ -4,6 +4,7 @@ const up = "\x1b[A"
 const down = "\x1b[B"
 const right = "\x1b[C"
 const left = "\x1b[D"
+const escape = "\x1b"
 const end = "\x1b[F"
 
 type Game { app: App, session: ui.Session }
@@ -41,4 +42,50 @@ test "a small screen scrolls to the cursor" {
   var game = Game((30, 12))
   expect game.screen_after("").contains("▼") and not game.screen_after("").contains("vest")
   expect game.lit_after(end) == "vest"
+}
+
+// These keys select "the new curate has tried to sell", which comes three times.
+const first_run = right.repeat(3) + " " + right.repeat(6)
+
+test "a run that's being selected shows its other occurrences, and what it would save" {
+  var game = Game()
+  screen = game.screen_after(first_run)
+  expect screen.contains("STOP [the  new  curate  has  tried  to  sell] your")
+  expect screen.contains("bad (the  new  curate  has  tried  to  sell)")
+  expect screen.contains("7 tiles in 3 places. A code saves 10d.")
+}
+
+test "a code replaces the ticked occurrences, and the bill falls by what was quoted" {
+  var game = Game()
+  expect game.screen_after(first_run + " ")
+    .contains("3 × 6d saved, less 8d to define it: saves 10d")
+  expect game.screen_after(right + " ").contains("2 × 6d saved, less 8d to define it: saves 4d")
+  expect game.lit_after(right + "\r") == "ACORN"
+  screen = game.screen_after("")
+  expect screen.contains("Your bill 54d") and screen.contains("bad  the  new  curate")
+  expect screen.contains("ACORN   =  the  new  curate  has  tried  to  sell")
+  expect game.lit_after(right) == "the" and game.lit_after(right) == "prize"
+}
+
+test "a run can be selected backward, and Esc changes nothing" {
+  var game = Game()
+  expect game.lit_after(right + " " + left) == "[dear  child]"
+  expect game.lit_after(" " + escape) == "dear"
+  expect game.app.desk.telegram == game.app.puzzle.plain
+}
+
+test "it says why one tile, no places or a code's own definition won't do" {
+  var game = Game()
+  expect game.screen_after("  ").contains("two tiles or more")
+  expect game.screen_after(right + "  \r").contains("Tick at least one place")
+  expect not game.screen_after(" ").contains("Tick at least one place")
+  expect game.screen_after("\r\t " + end + " ").contains("A code can't contain itself")
+}
+
+test "selecting a whole definition offers the other places for its code" {
+  var game = Game()
+  game.press(first_run + "  \r")
+  expect game.screen_after("\t " + end + " ")
+    .contains("1 × 6d saved, and it's already defined: saves 6d")
+  expect game.screen_after("\r").contains("Your bill 48d")
 }

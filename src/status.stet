@@ -1,0 +1,63 @@
+// The two rows below the board, which explain whatever the cursor is on.
+import extra/tui { Run, Style }
+import ./board { describe_saving }
+import ./choice { Choice }
+import ./desk { Desk }
+import ./telegram { Telegram }
+import ./tiles
+
+pub fn of(desk: Desk) -> List<Run> {
+  if not desk.notice.is_empty() {
+    return [Run { text: desk.notice, style: Style { color: :yellow } }]
+  }
+
+  match desk.mode {
+    :browsing => browsing(desk)
+    :selecting(_) => selecting(desk)
+    :choosing(choice) => choosing(desk.telegram, choice, choice.is_blocked(desk.cursor))
+  }
+}
+
+fn browsing(desk: Desk) -> List<Run> {
+  if desk.tile() is :code(code) {
+    return [Run { text: "{tiles.code_word(code.number)} means “{code.words.value.join(" ")}”." }]
+  }
+
+  if not desk.telegram.entries.is_empty() { return [] }
+  [Run { text: "A penny a word! Find a phrase that repeats, and press Space on its first tile." }]
+}
+
+fn selecting(desk: Desk) -> List<Run> {
+  choice = desk.proposal() else return [Run { text: "Stretch the run over a phrase that repeats." }]
+  move = choice.move()
+  [
+    Run {
+      text: "{move.run.size} tiles in {move.places.size.with_noun("place", "places")}. A code ",
+    },
+    describe_saving(desk.telegram.saving(move)),
+    Run { text: "." },
+  ]
+}
+
+fn choosing(telegram: Telegram, choice: Choice, is_blocked: Bool) -> List<Run> {
+  move = choice.move()
+  existing = telegram.code_for(move.run)
+  name = tiles.code_word(existing else telegram.free_number())
+  cost: Text = if existing is none {
+    "less {telegram.definition_cost(move.run)}d to define it"
+  } else {
+    "and it's already defined"
+  }
+
+  advice: Text = if is_blocked {
+    "This place overlaps a ticked one, and no tile can be replaced twice."
+  } else {
+    "{move.places.size} of {choice.candidates.size} ticked."
+  }
+
+  [
+    Run { text: "{name}: {move.places.size} × {move.run.size - 1}d saved, {cost}: " },
+    describe_saving(telegram.saving(move)),
+    Run { text: ".\n{advice}" },
+  ]
+}
