@@ -10,12 +10,16 @@ pub type Mode =
   | selecting(anchor: Size)  // The run reaches from this tile to the cursor, in the cursor's line.
   | choosing(Choice)         // The cursor is at the start of one of the candidates.
 
+type Snapshot { telegram: Telegram, cursor: Place }
+
 pub type Desk {
   pub readonly telegram: Telegram,
   pub readonly cursor: Place = Place { line: :message, start: 0 },
   pub readonly mode: Mode = :browsing,
   // What the last key did, or why it did nothing.
   pub notice: Text = "",
+  past: List<Snapshot> = [],
+  future: List<Snapshot> = [],
 }
 
 pub fn Desk.new(take telegram: Telegram) -> Desk {
@@ -97,6 +101,40 @@ pub fn Desk.toggle(edit self) {
   if edit @mode is :choosing(choice) { choice.toggle(@cursor) }
 }
 
+fn Desk.snapshot(self) -> Snapshot { Snapshot { telegram: @telegram, cursor: @cursor } }
+
+// Comes before each change to the telegram, so that it can be undone.
+fn Desk.remember(edit self) {
+  @past.push(@snapshot())
+  @future.clear()
+}
+
+fn Desk.restore(edit self, take snapshot: Snapshot) {
+  @cursor = snapshot.cursor
+  @telegram = snapshot.telegram
+  @mode = :browsing
+}
+
+pub fn Desk.undo(edit self) {
+  earlier = @past.pop() else {
+    @notice = "There's nothing to undo."
+    return
+  }
+
+  @future.push(@snapshot())
+  @restore(earlier)
+}
+
+pub fn Desk.redo(edit self) {
+  later = @future.pop() else {
+    @notice = "There's nothing to redo."
+    return
+  }
+
+  @past.push(@snapshot())
+  @restore(later)
+}
+
 // Replaces the ticked occurrences.
 pub fn Desk.confirm(edit self) {
   :choosing(choice) = @mode else return
@@ -109,7 +147,54 @@ pub fn Desk.confirm(edit self) {
   // The cursor lands on a new code tile, which those before it in its line have pulled leftward.
   landing = if choice.is_ticked(@cursor) { @cursor } else { move.places[0] }
   earlier = move.places.count(place => place.line == landing.line and place.start < landing.start)
+  @remember()
   @telegram.encode(move) catch _ { panic("ticked places are occurrences that don't overlap") }
   @cursor = Place { line: landing.line, start: landing.start - earlier * (move.run.size - 1) }
   @mode = :browsing
+}
+
+// Puts its definition in place of the code tile at the cursor.
+pub fn Desk.spell_out(edit self) {
+  :code(code) = @tile() else {
+    @notice = "Only a code tile can be opened."
+    return
+  }
+
+  @remember()
+  @telegram.spell_out(code.number, @cursor)
+}
+
+// In the codebook that's the entry that the cursor is in, even if it's on another code's tile.
+pub fn Desk.code_to_strike(self) -> Size? {
+  if @cursor.line is :entry(number) { return number }
+  if @tile() is :code(code) { code.number } else { none }
+}
+
+pub fn Desk.strike(edit self) {
+  number = @code_to_strike() else {
+    @notice = "Go to a code tile or to its entry in the codebook, to strike it out."
+    return
+  }
+
+  // The cursor lands where the code is spelled out, which its earlier tiles have pushed rightward.
+  growth = @telegram.entries[number].tiles.size - 1
+  start = if @cursor.line is :message {
+    @cursor.start + growth * @telegram.message[..@cursor.start].count(tile => tile.is_code(number))
+  } else {
+    @telegram.message.find_where(tile => tile.is_code(number)) else 0
+  }
+
+  @remember()
+  @telegram.strike(number)
+  @cursor = Place { line: :message, start }
+  @notice = "{tiles.code_word(number)} is struck out of the codebook."
+}
+
+// Strikes out every code.
+pub fn Desk.wipe(edit self) {
+  if @telegram.entries.is_empty() { return }
+
+  @remember()
+  @restore(Desk(Telegram(@telegram.original)).snapshot())
+  @notice = "A clean form. Press u if you want your codes back."
 }

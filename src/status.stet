@@ -19,12 +19,26 @@ pub fn of(desk: Desk) -> List<Run> {
 }
 
 fn browsing(desk: Desk) -> List<Run> {
-  if desk.tile() is :code(code) {
-    return [Run { text: "{tiles.code_word(code.number)} means “{code.words.value.join(" ")}”." }]
+  number = desk.code_to_strike() else {
+    if not desk.telegram.entries.is_empty() { return [] }
+    return [
+      Run {
+        text: "A penny a word! Find a phrase that repeats, and press Space on its first tile.",
+      },
+    ]
   }
 
-  if not desk.telegram.entries.is_empty() { return [] }
-  [Run { text: "A penny a word! Find a phrase that repeats, and press Space on its first tile." }]
+  name = tiles.code_word(number)
+  var keys = "x strikes out {name}, which "
+  if desk.tile() is :code(_) { keys = "o opens this tile, and {keys}" }
+
+  // The meaning comes last, since a long one may not fit.
+  meant = if desk.tile() is :code(code) { code } else { desk.telegram.entries[number].code }
+  [
+    Run { text: keys, style: board.muted },
+    describe_saving(desk.telegram.worth(number)),
+    Run { text: "\n{tiles.code_word(meant.number)} means “{meant.words.value.join(" ")}”." },
+  ]
 }
 
 fn selecting(desk: Desk) -> List<Run> {

@@ -9,6 +9,15 @@ import ./status
 
 const bold = Style { bold: true }
 
+const browsing_keys: [(Str, Str)] = [
+  ("←↑↓→", "move"),
+  ("Space", "start a run"),
+  ("u", "undo"),
+  ("r", "redo"),
+  ("w", "wipe"),
+  ("q", "quit"),
+]
+
 // This runs again after every key, so the state only changes inside handlers.
 pub fn show(edit app: App) {
   // A notice lasts until the next key.
@@ -31,7 +40,12 @@ pub fn show(edit app: App) {
 fn browsing(edit app: App) {
   edit desk = app.desk
   if ui.is_pressed(:char(' ')) or ui.is_pressed(:enter) { desk.start_selection() }
-  footer(status.of(desk), [("←↑↓→", "move"), ("Space", "start a run"), ("q", "quit")])
+  if ui.is_pressed(:char('o')) { desk.spell_out() }
+  if ui.is_pressed(:char('x')) { desk.strike() }
+  if ui.is_pressed(:char('w')) { desk.wipe() }
+  if ui.is_pressed(:char('u')) { desk.undo() }
+  if ui.is_pressed(:char('r')) { desk.redo() }
+  footer(status.of(desk), browsing_keys)
 }
 
 fn selecting(edit desk: Desk) {

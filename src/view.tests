@@ -89,3 +89,30 @@ test "selecting a whole definition offers the other places for its code" {
     .contains("1 × 6d saved, and it's already defined: saves 6d")
   expect game.screen_after("\r").contains("Your bill 48d")
 }
+
+fn Game.bill_after(edit self, keys: Str) -> Int {
+  @press(keys)
+  @app.desk.telegram.bill()
+}
+
+test "o opens one code tile, and x strikes the code out everywhere" {
+  var game = Game()
+  screen = game.screen_after(first_run + " " + right + "\r")
+  expect screen.contains("ACORN means “the new curate has tried to sell”.")
+  expect screen.contains("3× saves 10d")
+  expect game.bill_after("o") == 54 and game.lit_after("") == "the"
+  expect game.screen_after("o").contains("Only a code tile can be opened.")
+  expect game.bill_after("x") == 54
+  expect game.bill_after("ux") == 58 and game.app.desk.telegram == game.app.puzzle.plain
+  expect game.lit_after(left) == "bad"
+  expect game.bill_after("u\tx") == 58
+}
+
+test "undo and redo go through the changes, and a new change ends the redoing" {
+  var game = Game()
+  expect game.screen_after("u").contains("nothing to undo")
+  expect game.bill_after(first_run + " \r") == 48
+  expect game.bill_after("w") == 58
+  expect game.bill_after("u") == 48 and game.bill_after("u") == 58 and game.bill_after("r") == 48
+  expect game.screen_after("or").contains("nothing to redo")
+}
