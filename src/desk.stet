@@ -1,5 +1,6 @@
 // The player's work on one telegram. This module knows nothing about the screen.
 import ./choice { Choice }
+import ./clerk
 import ./telegram { Place, Telegram }
 import ./tiles { Tile }
 
@@ -197,4 +198,28 @@ pub fn Desk.wipe(edit self) {
   @remember()
   @restore(Desk(Telegram(@telegram.original)).snapshot())
   @notice = "A clean form. Press u if you want your codes back."
+}
+
+// Sets the clerk's hint up, so that one more key takes it.
+pub fn Desk.ask_for_hint(edit self) {
+  hint = clerk.hint(@telegram) else {
+    @notice = "The clerk shrugs. “No one step will save a penny now.”\nTo do better, undo a big code, and try its parts or a different cut."
+    return
+  }
+
+  match hint.advice {
+    :encode(move) => {
+      var choice = Choice(move.run, @telegram.occurrences(move.run))
+      for place in move.places { choice.toggle(place) }
+      @mode = :choosing(choice)
+      @cursor = move.places[0]
+      places = move.places.size.with_noun("place", "places")
+      @notice = "The clerk taps the form. “Code this in {places}, and you'll save {hint.saving}d.”"
+    }
+    :strike(number) => {
+      @cursor = Place { line: :entry(number), start: 0 }
+      name = tiles.code_word(number)
+      @notice = "The clerk tuts. “Strike out {name} with x, and you'll save {hint.saving}d.”"
+    }
+  }
 }

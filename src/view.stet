@@ -12,6 +12,7 @@ const bold = Style { bold: true }
 const browsing_keys: [(Str, Str)] = [
   ("←↑↓→", "move"),
   ("Space", "start a run"),
+  ("h", "hint"),
   ("u", "undo"),
   ("r", "redo"),
   ("w", "wipe"),
@@ -40,6 +41,7 @@ pub fn show(edit app: App) {
 fn browsing(edit app: App) {
   edit desk = app.desk
   if ui.is_pressed(:char(' ')) or ui.is_pressed(:enter) { desk.start_selection() }
+  if ui.is_pressed(:char('h')) { desk.ask_for_hint() }
   if ui.is_pressed(:char('o')) { desk.spell_out() }
   if ui.is_pressed(:char('x')) { desk.strike() }
   if ui.is_pressed(:char('w')) { desk.wipe() }

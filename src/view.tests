@@ -116,3 +116,23 @@ test "undo and redo go through the changes, and a new change ends the redoing" {
   expect game.bill_after("u") == 48 and game.bill_after("u") == 58 and game.bill_after("r") == 48
   expect game.screen_after("or").contains("nothing to redo")
 }
+
+test "each hint saves what the clerk says, and taking them all comes to his price" {
+  var game = Game(), bill = 58
+  while game.screen_after("h").cut_text("you'll save ") is (_, some(rest)) {
+    quoted = rest.cut('d').0.to_int() else panic("the hint has no number")
+    expect game.bill_after(if game.app.desk.mode is :choosing(_) { "\r" } else { "x" })
+      == bill - quoted
+    bill -= quoted
+  }
+
+  expect bill == 45 and game.app.desk.telegram == game.app.puzzle.clerks
+}
+
+test "a hint may be to strike out a code" {
+  var game = Game()
+  expect game.bill_after("h\rh\r") == 45
+  expect game.bill_after(end + " " + left + " \r") == 47
+  expect game.screen_after("h").contains("with x, and you'll save 2d")
+  expect game.bill_after("x") == 45
+}
