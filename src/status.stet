@@ -33,12 +33,23 @@ fn browsing(desk: Desk) -> List<Run> {
   if desk.tile() is :code(_) { keys = "o opens this tile, and {keys}" }
 
   // The meaning comes last, since a long one may not fit.
-  meant = if desk.tile() is :code(code) { code } else { desk.telegram.entries[number].code }
-  [
+  advice: List<Run> = [
     Run { text: keys, style: board.muted },
     describe_saving(desk.telegram.worth(number)),
-    Run { text: "\n{tiles.code_word(meant.number)} means “{meant.words.value.join(" ")}”." },
+    Run { text: "\n" },
   ]
+  advice + meaning(desk)
+}
+
+// The words behind the code tile at the cursor, or else behind the entry that the cursor is in.
+pub fn meaning(desk: Desk) -> List<Run> {
+  code = match (desk.tile(), desk.cursor.line) {
+    (:code(own), _) => own
+    (:word(_), :entry(number)) => desk.telegram.entries[number].code
+    (:word(_), :message) => return []
+  }
+
+  [Run { text: "{tiles.code_word(code.number)} means “{code.words.value.join(" ")}”." }]
 }
 
 fn selecting(desk: Desk) -> List<Run> {

@@ -16,6 +16,7 @@ const browsing_keys: [(Str, Str)] = [
   ("u", "undo"),
   ("r", "redo"),
   ("w", "wipe"),
+  ("c", "clerk's codebook"),
   ("q", "quit"),
 ]
 
@@ -28,17 +29,41 @@ pub fn show(edit app: App) {
   })
 
   header(app)
+  match app.screen {
+    :desk => desk_screen(edit app)
+    :book(_, _) => book_screen(edit app)
+  }
+
+  if ui.is_pressed(:char('q')) { ui.quit() }
+}
+
+fn desk_screen(edit app: App) {
   tile_board(edit app.desk)
   match app.desk.mode {
     :browsing => browsing(edit app)
     :selecting(_) => selecting(edit app.desk)
     :choosing(_) => choosing(edit app.desk)
   }
+}
 
-  if ui.is_pressed(:char('q')) { ui.quit() }
+fn book_screen(edit app: App) {
+  if edit app.screen is :book(rival, book) {
+    banner = "The {rival.title}'s telegram, at {book.telegram.bill()}d"
+    ui.label(
+      banner,
+      style: Style { color: :numbered(231), background: :numbered(25), bold: true },
+      align: :center,
+    )
+    tile_board(edit book)
+    footer(status.meaning(book), [("←↑↓→", "look around"), ("Esc", "back to your own")])
+  }
+
+  if ui.is_pressed(:escape) or ui.is_pressed(:char('c')) { app.screen = :desk }
 }
 
 fn browsing(edit app: App) {
+  if ui.is_pressed(:char('c')) { app.open_book(:clerk) }
+
   edit desk = app.desk
   if ui.is_pressed(:char(' ')) or ui.is_pressed(:enter) { desk.start_selection() }
   if ui.is_pressed(:char('h')) { desk.ask_for_hint() }

@@ -136,3 +136,12 @@ test "a hint may be to strike out a code" {
   expect game.screen_after("h").contains("with x, and you'll save 2d")
   expect game.bill_after("x") == 45
 }
+
+test "the clerk shows the codebook behind his price, and it can't be changed or taken" {
+  var game = Game()
+  screen = game.screen_after("c")
+  expect screen.contains("The clerk's telegram, at 45d") and screen.contains("Your bill 58d")
+  expect screen.contains("Message 30d") and screen.contains("Codebook 15d")
+  expect game.screen_after("\txw ").contains("Codebook 15d")
+  expect game.screen_after(escape).contains("Codebook 0d")
+}
