@@ -10,22 +10,82 @@ pub table Rival | title: Str {
 pub type Screen =
   | desk
   | book(Rival, Desk)  // A rival's telegram, on a desk of its own that's only for browsing.
+  | receipt
+
+pub type Verdict = dearer | tied | beat_clerk | matched_record | beat_record
+
+pub fn verdict(bill: Int, puzzle: Puzzle) -> Verdict {
+  claim (result is :beat_clerk | :matched_record | :beat_record) == (bill < puzzle.clerks.bill())
+
+  (clerks, record) = (puzzle.clerks.bill(), puzzle.record.bill())
+  if bill < record { return :beat_record }
+  if bill == record { return :matched_record }
+  if bill < clerks { return :beat_clerk }
+  if bill == clerks { :tied } else { :dearer }
+}
+
+pub type Round {
+  pub readonly puzzle: Frozen<Puzzle>,
+  pub desk: Desk,
+  // The lowest bill that the player has sent this message for.
+  pub readonly best: Int? = none,
+}
+
+fn Round.new(seed: u32, index: Size) -> Round {
+  puzzle = Puzzle(seed, index)
+  Round { desk: Desk(puzzle.plain), puzzle: Frozen.of(puzzle) }
+}
+
+fn Round.is_won(self) -> Bool { @best is some(bill) and bill < @puzzle.clerks.bill() }
 
 pub type App {
   pub readonly seed: u32,
-  pub readonly puzzle: Puzzle,
-  pub desk: Desk,
+  // Every round that's been opened is kept, so leaving one loses nothing.
+  rounds: List<Round>,
+  pub readonly current: Size = 0,
   pub screen: Screen = :desk,
+} where current < rounds.size
+
+pub fn App.new(seed: u32) -> App { App { seed, rounds: [Round(seed, 0)] } }
+
+pub fn App.round(self) -> edit Round { @rounds[@current] }
+
+pub fn App.wins(self) -> Int { @rounds.count(round => round.is_won()) }
+
+pub fn App.next_round(edit self) {
+  if @current + 1 == @rounds.size { @rounds.push(Round(@seed, @rounds.size)) }
+  @current += 1
+  @screen = :desk
 }
 
-pub fn App.new(seed: u32) -> App {
-  puzzle = Puzzle(seed, 0)
-  App { seed, desk: Desk(puzzle.plain), puzzle }
+pub fn App.previous_round(edit self) {
+  if @current > 0 { @current -= 1 }
 }
 
+pub fn App.send(edit self) {
+  edit round = @round()
+  bill = round.desk.telegram.bill()
+  round.best = min(bill, round.best else bill)
+  @screen = :receipt
+}
+
+// The postmistress's codebook gives the answer away, so she only shows it after a try.
 pub fn App.open_book(edit self, rival: Rival) {
+  if rival is :postmistress and @round().best is none {
+    @round().desk.notice =
+      "The postmistress will show you her codebook once you've sent your own, with s."
+    return
+  }
+
   @screen = :book(rival, Desk(match rival {
-    :clerk => @puzzle.clerks
-    :postmistress => @puzzle.record
+    :clerk => @round().puzzle.clerks
+    :postmistress => @round().puzzle.record
   }))
+}
+
+test "the verdict goes by both prices" {
+  puzzle = Puzzle(1, 1)
+  (clerks, record) = (puzzle.clerks.bill(), puzzle.record.bill())
+  verdicts = [clerks + 1, clerks, clerks - 1, record, record - 1].map(bill => verdict(bill, puzzle))
+  expect verdicts == Verdict.all
 }

@@ -5,6 +5,7 @@ import ./app { App }
 import ./board { muted }
 import ./desk { Desk, Direction }
 import ./layout
+import ./receipt
 import ./status
 
 const bold = Style { bold: true }
@@ -17,6 +18,9 @@ const browsing_keys: [(Str, Str)] = [
   ("r", "redo"),
   ("w", "wipe"),
   ("c", "clerk's codebook"),
+  ("s", "send"),
+  ("n", "next"),
+  ("b", "back"),
   ("q", "quit"),
 ]
 
@@ -24,7 +28,7 @@ const browsing_keys: [(Str, Str)] = [
 pub fn show(edit app: App) {
   // A notice lasts until the next key.
   ui.intercept_keys(_ => {
-    app.desk.notice.clear()
+    app.round().desk.notice.clear()
     false
   })
 
@@ -32,17 +36,18 @@ pub fn show(edit app: App) {
   match app.screen {
     :desk => desk_screen(edit app)
     :book(_, _) => book_screen(edit app)
+    :receipt => receipt_screen(edit app)
   }
 
   if ui.is_pressed(:char('q')) { ui.quit() }
 }
 
 fn desk_screen(edit app: App) {
-  tile_board(edit app.desk)
-  match app.desk.mode {
+  tile_board(edit app.round().desk)
+  match app.round().desk.mode {
     :browsing => browsing(edit app)
-    :selecting(_) => selecting(edit app.desk)
-    :choosing(_) => choosing(edit app.desk)
+    :selecting(_) => selecting(edit app.round().desk)
+    :choosing(_) => choosing(edit app.round().desk)
   }
 }
 
@@ -58,13 +63,37 @@ fn book_screen(edit app: App) {
     footer(status.meaning(book), [("←↑↓→", "look around"), ("Esc", "back to your own")])
   }
 
-  if ui.is_pressed(:escape) or ui.is_pressed(:char('c')) { app.screen = :desk }
+  if ui.is_pressed(:escape) or ui.is_pressed(:char('c')) or ui.is_pressed(:char('p')) {
+    app.screen = :desk
+  }
+}
+
+fn receipt_screen(edit app: App) {
+  receipt.show(app.round().desk.telegram, app.round().puzzle.value)
+  if ui.is_pressed(:escape) { app.screen = :desk }
+  if ui.is_pressed(:enter) or ui.is_pressed(:char('n')) { app.next_round() }
+  book_keys(edit app)
+  legend([
+    ("Enter", "next telegram"),
+    ("Esc", "keep trying"),
+    ("c", "clerk's codebook"),
+    ("p", "postmistress's codebook"),
+    ("q", "quit"),
+  ])
+}
+
+fn book_keys(edit app: App) {
+  if ui.is_pressed(:char('c')) { app.open_book(:clerk) }
+  if ui.is_pressed(:char('p')) { app.open_book(:postmistress) }
 }
 
 fn browsing(edit app: App) {
-  if ui.is_pressed(:char('c')) { app.open_book(:clerk) }
+  book_keys(edit app)
+  if ui.is_pressed(:char('s')) { app.send() }
+  if ui.is_pressed(:char('n')) { app.next_round() }
+  if ui.is_pressed(:char('b')) { app.previous_round() }
 
-  edit desk = app.desk
+  edit desk = app.round().desk
   if ui.is_pressed(:char(' ')) or ui.is_pressed(:enter) { desk.start_selection() }
   if ui.is_pressed(:char('h')) { desk.ask_for_hint() }
   if ui.is_pressed(:char('o')) { desk.spell_out() }
@@ -101,13 +130,27 @@ fn header(app: App) {
   ui.row(padding: (1, 0), style: Style { color: :numbered(231), background: :numbered(88) }, () => {
     ui.label("PENNIES FOR THE TELEGRAM", style: bold)
     ui.spacer()
-    ui.label("seed {app.seed}")
+    ui.label("No. {app.current + 1} · won {app.wins()} · seed {app.seed}")
   })
 
+  round = app.round()
+  (bill, clerks) = (round.desk.telegram.bill(), round.puzzle.clerks.bill())
   ui.row(gap: 3, padding: (1, 0), () => {
-    ui.label("Your bill {app.desk.telegram.bill()}d", style: bold)
-    ui.label("Clerk {app.puzzle.clerks.bill()}d")
-    ui.label("Postmistress {app.puzzle.record.bill()}d")
+    ui.label("Your bill {bill}d", style: Style {
+      ..bold,
+      color: if bill < clerks { :green } else { :usual },
+    })
+
+    ui.label("Clerk {clerks}d")
+    ui.label("Postmistress {round.puzzle.record.bill()}d")
+    ui.spacer()
+    if round.best is some(best) and best <= bill and best < clerks {
+      ui.label("Won at {best}d", style: Style { color: :green })
+    } else if bill < clerks {
+      ui.label("Press s to send it!", style: Style { ..bold, color: :green })
+    } else {
+      ui.label("{bill - clerks + 1}d less to beat the clerk", style: muted)
+    }
   })
 }
 
@@ -115,13 +158,16 @@ fn header(app: App) {
 fn footer(take message: List<Run>, keys: [(Str, Str)]) {
   ui.separator()
   ui.column(height: :fixed(2), padding: (1, 0), () => ui.styled_text(message))
+  legend(keys)
+}
 
+fn legend(keys: [(Str, Str)]) {
   // Spaces that don't break keep each key on the same row as what it does.
-  legend = keys.flat_map(((key, action)) => [
+  runs = keys.flat_map(((key, action)) => [
     Run { text: key, style: Style { color: :cyan, bold: true } },
     Run { text: " {action}".replace(" ", "\u{a0}") + "  ", style: muted },
   ])
-  ui.column(height: :fixed(2), padding: (1, 0), () => ui.styled_text(legend))
+  ui.column(height: :fixed(2), padding: (1, 0), () => ui.styled_text(runs))
 }
 
 fn tile_board(edit desk: Desk) {

@@ -71,7 +71,7 @@ test "a run can be selected backward, and Esc changes nothing" {
   var game = Game()
   expect game.lit_after(right + " " + left) == "[dear  child]"
   expect game.lit_after(" " + escape) == "dear"
-  expect game.app.desk.telegram == game.app.puzzle.plain
+  expect game.app.round().desk.telegram == game.app.round().puzzle.plain
 }
 
 test "it says why one tile, no places or a code's own definition won't do" {
@@ -92,7 +92,7 @@ test "selecting a whole definition offers the other places for its code" {
 
 fn Game.bill_after(edit self, keys: Str) -> Int {
   @press(keys)
-  @app.desk.telegram.bill()
+  @app.round().desk.telegram.bill()
 }
 
 test "o opens one code tile, and x strikes the code out everywhere" {
@@ -103,7 +103,8 @@ test "o opens one code tile, and x strikes the code out everywhere" {
   expect game.bill_after("o") == 54 and game.lit_after("") == "the"
   expect game.screen_after("o").contains("Only a code tile can be opened.")
   expect game.bill_after("x") == 54
-  expect game.bill_after("ux") == 58 and game.app.desk.telegram == game.app.puzzle.plain
+  expect game.bill_after("ux") == 58
+    and game.app.round().desk.telegram == game.app.round().puzzle.plain
   expect game.lit_after(left) == "bad"
   expect game.bill_after("u\tx") == 58
 }
@@ -121,12 +122,12 @@ test "each hint saves what the clerk says, and taking them all comes to his pric
   var game = Game(), bill = 58
   while game.screen_after("h").cut_text("you'll save ") is (_, some(rest)) {
     quoted = rest.cut('d').0.to_int() else panic("the hint has no number")
-    expect game.bill_after(if game.app.desk.mode is :choosing(_) { "\r" } else { "x" })
+    expect game.bill_after(if game.app.round().desk.mode is :choosing(_) { "\r" } else { "x" })
       == bill - quoted
     bill -= quoted
   }
 
-  expect bill == 45 and game.app.desk.telegram == game.app.puzzle.clerks
+  expect bill == 45 and game.app.round().desk.telegram == game.app.round().puzzle.clerks
 }
 
 test "a hint may be to strike out a code" {
@@ -144,4 +145,27 @@ test "the clerk shows the codebook behind his price, and it can't be changed or 
   expect screen.contains("Message 30d") and screen.contains("Codebook 15d")
   expect game.screen_after("\txw ").contains("Codebook 15d")
   expect game.screen_after(escape).contains("Codebook 0d")
+}
+
+test "the receipt has the bill, the decoded message and the verdict" {
+  var game = Game()
+  expect game.screen_after("s").contains("He'd have sent it for 13d less.")
+  screen = game.screen_after(escape + "h\rh\rs")
+  expect screen.contains("A tie with the clerk.") and screen.contains("won 0")
+  expect screen.contains("Message 30d + codebook 15d = 45d, or 3s 9d. In plain words it was 58d.")
+  expect screen.contains("DEAR CHILD STOP THE NEW CURATE HAS TRIED TO SELL YOUR UNCLE'S TROMBONE")
+}
+
+test "the postmistress shows her codebook only after the player has sent one" {
+  var game = Game()
+  expect game.screen_after("p").contains("once you've sent your own")
+  expect game.screen_after("sp").contains("The postmistress's telegram, at 44d")
+}
+
+test "leaving a telegram keeps the work on it" {
+  var game = Game()
+  expect game.screen_after("bh\rn").contains("No. 2")
+    and game.screen_after("").contains("Codebook 0d")
+  expect game.bill_after("b") == 48
+  expect game.screen_after("s\r").contains("No. 2")
 }
