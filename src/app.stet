@@ -11,6 +11,7 @@ pub type Screen =
   | desk
   | book(Rival, Desk)  // A rival's telegram, on a desk of its own that's only for browsing.
   | receipt
+  | help
 
 pub type Verdict = dearer | tied | beat_clerk | matched_record | beat_record
 
@@ -44,6 +45,7 @@ pub type App {
   rounds: List<Round>,
   pub readonly current: Size = 0,
   pub screen: Screen = :desk,
+  pub is_confirming_quit: Bool = false,
 } where current < rounds.size
 
 pub fn App.new(seed: u32) -> App { App { seed, rounds: [Round(seed, 0)] } }
@@ -51,6 +53,11 @@ pub fn App.new(seed: u32) -> App { App { seed, rounds: [Round(seed, 0)] } }
 pub fn App.round(self) -> edit Round { @rounds[@current] }
 
 pub fn App.wins(self) -> Int { @rounds.count(round => round.is_won()) }
+
+// Whether quitting would throw away a codebook that the player is still working on.
+pub fn App.has_unfinished_work(self) -> Bool {
+  @rounds.any(round => not round.is_won() and not round.desk.telegram.entries.is_empty())
+}
 
 pub fn App.next_round(edit self) {
   if @current + 1 == @rounds.size { @rounds.push(Round(@seed, @rounds.size)) }

@@ -28,15 +28,18 @@ fn browsing(desk: Desk) -> List<Run> {
     ]
   }
 
-  name = tiles.code_word(number)
-  var keys = "x strikes out {name}, which "
-  if desk.tile() is :code(_) { keys = "o opens this tile, and {keys}" }
+  keys = if desk.tile() is :code(_) {
+    "x strikes it out, and o opens just this tile."
+  } else {
+    "x strikes it out."
+  }
 
   // The meaning comes last, since a long one may not fit.
   advice: List<Run> = [
-    Run { text: keys, style: board.muted },
+    Run { text: "{tiles.code_word(number)} " },
     describe_saving(desk.telegram.worth(number)),
-    Run { text: "\n" },
+    Run { text: ". " },
+    Run { text: "{keys}\n", style: board.muted },
   ]
   advice + meaning(desk)
 }

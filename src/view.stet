@@ -4,6 +4,7 @@ import extra/tui { Run, Style }
 import ./app { App }
 import ./board { muted }
 import ./desk { Desk, Direction }
+import ./help
 import ./layout
 import ./receipt
 import ./status
@@ -21,6 +22,7 @@ const browsing_keys: [(Str, Str)] = [
   ("s", "send"),
   ("n", "next"),
   ("b", "back"),
+  ("?", "rules"),
   ("q", "quit"),
 ]
 
@@ -37,9 +39,30 @@ pub fn show(edit app: App) {
     :desk => desk_screen(edit app)
     :book(_, _) => book_screen(edit app)
     :receipt => receipt_screen(edit app)
+    :help => help_screen(edit app)
   }
 
-  if ui.is_pressed(:char('q')) { ui.quit() }
+  if ui.is_pressed(:char('?')) { app.screen = :help }
+  if ui.is_pressed(:char('q')) {
+    if app.has_unfinished_work() { app.is_confirming_quit = true } else { ui.quit() }
+  }
+
+  if app.is_confirming_quit { quit_dialog(edit app) }
+}
+
+fn quit_dialog(edit app: App) {
+  ui.dialog("quit", "Leave the office?", () => {
+    ui.text(" Your unfinished codebook won't be kept.")
+    if ui.is_pressed(:char('y')) or ui.is_pressed(:char('q')) { ui.quit() }
+    if ui.is_pressed(:char('n')) or ui.is_pressed(:escape) { app.is_confirming_quit = false }
+    legend([("y", "quit"), ("n", "stay")])
+  })
+}
+
+fn help_screen(edit app: App) {
+  help.show()
+  if ui.is_pressed(:escape) or ui.is_pressed(:char('?')) { app.screen = :desk }
+  legend([("Esc", "back to the telegram")])
 }
 
 fn desk_screen(edit app: App) {

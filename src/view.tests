@@ -169,3 +169,18 @@ test "leaving a telegram keeps the work on it" {
   expect game.bill_after("b") == 48
   expect game.screen_after("s\r").contains("No. 2")
 }
+
+test "the rules and all the keys fit on one screen" {
+  var game = Game()
+  screen = game.screen_after("?")
+  expect screen.contains("Every tile costs a penny") and screen.contains("q       quit")
+  expect game.screen_after(escape).contains("Message 58d")
+}
+
+test "quitting asks first if there's unfinished work" {
+  var game = Game()
+  expect game.screen_after("h\rq").contains("Leave the office?")
+  expect game.screen_after("n").contains("No. 1") and not game.session.has_quit()
+  game.press("qy")
+  expect game.session.has_quit()
+}
