@@ -1,10 +1,12 @@
 // A Session runs the view with no terminal.
+import ./telegram { Telegram }
 
 const up = "\x1b[A"
 const down = "\x1b[B"
 const right = "\x1b[C"
 const left = "\x1b[D"
 const escape = "\x1b"
+const home = "\x1b[H"
 const end = "\x1b[F"
 
 type Game { app: App, session: ui.Session }
@@ -183,4 +185,69 @@ test "quitting asks first if there's unfinished work" {
   expect game.screen_after("n").contains("No. 1") and not game.session.has_quit()
   game.press("qy")
   expect game.session.has_quit()
+}
+
+// Moves the cursor from the start of the message to a tile, and codes a run there.
+fn coding(start: Int, size: Int) -> Text {
+  home + right.repeat(start) + " " + right.repeat(size - 1) + " \r"
+}
+
+test "two short codes beat the clerk's long one, and a dearer try later doesn't undo the win" {
+  var game = Game()
+
+  // These are "the new curate has tried to sell", "yet again STOP" and "the prize marrow".
+  expect game.screen_after(coding(3, 7) + coding(7, 3) + coding(11, 3))
+    .contains("Press s to send it!")
+  screen = game.screen_after("s")
+  expect screen.contains("You beat the clerk by 1d, and matched") and screen.contains("won 1")
+  later = game.screen_after(escape + "ws")
+  expect later.contains("won 1") and later.contains("Won at 44d")
+  game.press("q")
+  expect game.session.has_quit()
+}
+
+table Press   | keys: Text {
+  up          | up
+  down        | down
+  left        | left
+  right       | right
+  far_right   | right.repeat(5)
+  home        | home
+  end         | end
+  tab         | "\t"
+  space       | " "
+  enter       | "\r"
+  escape      | escape
+  short_run   | " " + right + " "
+  take_hint   | "h\r"
+  hint        | "h"
+  open        | "o"
+  strike      | "x"
+  undo        | "u"
+  redo        | "r"
+  wipe        | "w"
+  send        | "s"
+  clerks_book | "c"
+  record_book | "p"
+  help        | "?"
+}
+
+type Presses = List<Press> where it.size <= 40
+
+test "no keys on any screen can change the message or lose the cursor" (
+  presses: Presses,
+  size: (u8, u8),
+) {
+  set_time_limit(120s)
+  var game = Game((size.0 % 100, size.1 % 30))
+  original = game.app.round().puzzle.plain.original
+  for press in presses {
+    game.press(press.keys)
+    desk = game.app.round().desk
+    expect desk.telegram.read_back() == original and desk.telegram.places().has(desk.cursor)
+  }
+
+  edit desk = game.app.round().desk
+  for _ in 0..2 * presses.size { desk.undo() }
+  expect desk.telegram == Telegram(original)
 }

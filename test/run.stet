@@ -1,6 +1,4 @@
 // Types into the built program, PROGRAM, on a terminal of its own, and checks what it draws.
-//
-// Keep this to starting, a key or two and quitting. Test whole screens with a ui.Session.
 import exec
 import net
 import settings
@@ -25,12 +23,24 @@ fn main() {
     input_permit: exec.any_input(),
   }
 
-  // To pass arguments, write "{program} ARG" in place of `program`.
   :started(child) = exec.start(program, options) else panic("it didn't start")
   terminal = Exec.stream(child, :input) else panic("it has no terminal")
   var screen = tui.Pane.new(80, 24, 0)
-  wait_for(terminal, edit screen, "STOP")
+  wait_for(terminal, edit screen, "Codebook 0d")
+  terminal.add("h\rs".bytes)
+  wait_for(terminal, edit screen, "Decoded at the other end")
+
+  // The messages are at their longest from the sixth on.
+  for number in 2..=8 {
+    terminal.add("n".bytes)
+    wait_for(terminal, edit screen, "No. {number} ")
+  }
+
+  terminal.add("sp".bytes)
+  wait_for(terminal, edit screen, "The postmistress's telegram")
   terminal.add("q".bytes)
+  wait_for(terminal, edit screen, "Leave the office?")
+  terminal.add("y".bytes)
 
   // Read to the end, since it can't end while the terminal's buffer is full.
   while tasks.limit_waits(10s, () => terminal.next()) is not none {}
