@@ -1,5 +1,4 @@
 // A Session runs the view with no terminal.
-import ./telegram { Telegram }
 
 const up = "\x1b[A"
 const down = "\x1b[B"
@@ -240,14 +239,14 @@ test "no keys on any screen can change the message or lose the cursor" (
 ) {
   set_time_limit(120s)
   var game = Game((size.0 % 100, size.1 % 30))
-  original = game.app.round().puzzle.plain.original
   for press in presses {
     game.press(press.keys)
-    desk = game.app.round().desk
-    expect desk.telegram.read_back() == original and desk.telegram.places().has(desk.cursor)
+    round = game.app.round()
+    expect round.desk.telegram.read_back() == round.puzzle.plain.original
+    expect round.desk.telegram.places().has(round.desk.cursor)
   }
 
-  edit desk = game.app.round().desk
-  for _ in 0..2 * presses.size { desk.undo() }
-  expect desk.telegram == Telegram(original)
+  edit last = game.app.round()
+  for _ in 0..2 * presses.size { last.desk.undo() }
+  expect last.desk.telegram == last.puzzle.plain
 }
