@@ -10,6 +10,7 @@ import ./receipt
 import ./status
 
 const bold = Style { bold: true }
+const wide_header_columns = 78
 
 const browsing_keys: [(Str, Str)] = [
   ("←↑↓→", "move"),
@@ -149,32 +150,40 @@ fn choosing(edit desk: Desk) {
   ])
 }
 
+// A narrow screen leaves out the title and the target, to keep the prices whole.
 fn header(app: App) {
-  ui.row(padding: (1, 0), style: Style { color: :numbered(231), background: :numbered(88) }, () => {
-    ui.label("PENNIES FOR THE TELEGRAM", style: bold)
-    ui.spacer()
-    ui.label("No. {app.current + 1} · won {app.wins()} · seed {app.seed}")
-  })
+  ui.with_size(height: :fixed(2), (columns, _) => {
+    is_wide = columns >= wide_header_columns
+    ui.row(
+      padding: (1, 0),
+      style: Style { color: :numbered(231), background: :numbered(88) },
+      () => {
+        if is_wide { ui.label("PENNIES FOR THE TELEGRAM", style: bold) }
+        ui.spacer()
+        ui.label("No. {app.current + 1} · won {app.wins()} · seed {app.seed}")
+      },
+    )
 
-  round = app.round()
-  (bill, clerks) = (round.desk.telegram.bill(), round.puzzle.clerks.bill())
-  ui.row(gap: 3, padding: (1, 0), () => {
-    ui.label("Your bill {bill}d", style: Style {
-      ..bold,
-      color: if bill < clerks { :green } else { :usual },
+    round = app.round()
+    (bill, clerks) = (round.desk.telegram.bill(), round.puzzle.clerks.bill())
+    color: tui.Color = if bill < clerks { :green } else { :usual }
+    ui.row(padding: (1, 0), () => {
+      ui.label("Your bill {bill}d   ", style: Style { color, bold: true })
+      ui.label("Clerk {clerks}d   Postmistress {round.puzzle.record.bill()}d")
+      ui.spacer()
+      if is_wide { target(bill, clerks, round.best) }
     })
-
-    ui.label("Clerk {clerks}d")
-    ui.label("Postmistress {round.puzzle.record.bill()}d")
-    ui.spacer()
-    if round.best is some(best) and best <= bill and best < clerks {
-      ui.label("Won at {best}d", style: Style { color: :green })
-    } else if bill < clerks {
-      ui.label("Press s to send it!", style: Style { ..bold, color: :green })
-    } else {
-      ui.label("{bill - clerks + 1}d less to beat the clerk", style: muted)
-    }
   })
+}
+
+fn target(bill: Int, clerks: Int, best_sent: Int?) {
+  if best_sent is some(best) and best <= bill and best < clerks {
+    ui.label("Won at {best}d", style: Style { color: :green })
+  } else if bill < clerks {
+    ui.label("Press s to send it!", style: Style { color: :green, bold: true })
+  } else {
+    ui.label("{bill - clerks + 1}d less to beat the clerk", style: muted)
+  }
 }
 
 // The status and the keys always take the same room, so that the board holds still.

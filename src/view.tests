@@ -39,6 +39,11 @@ test "the arrows move from tile to tile, and stop at the ends" {
   expect game.lit_after(end + right + down) == "vest"
 }
 
+test "a narrow screen still shows the prices" {
+  var game = Game((46, 16))
+  expect game.screen_after("").contains("Your bill 58d   Clerk 45d   Postmistress 44d")
+}
+
 test "a small screen scrolls to the cursor" {
   var game = Game((30, 12))
   expect game.screen_after("").contains("▼") and not game.screen_after("").contains("vest")
