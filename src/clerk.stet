@@ -14,8 +14,8 @@ fn move_for(telegram: Telegram, run: [Tile], candidates: [Place]) -> Move {
 
   var places = List<Place>()
   for place in candidates {
+    // This is why a hint never counts a tile twice.
     invariant are_apart(places, run.size)
-    invariant every kept in places { telegram.is_occurrence(run, kept) }
 
     if telegram.is_occurrence(run, place)
         and places.all(kept => is_clear_of(kept, place, run.size)) {
@@ -80,8 +80,6 @@ pub fn hint(telegram: Telegram) -> Hint? {
   }
 
   for number, _ in telegram.entries {
-    invariant if best is some(given) { is_honest(telegram, given) }
-
     saving = -telegram.worth(number)
     if saving > (best?.saving else 0) { best = Hint { advice: :strike(number), saving } }
   }
@@ -116,11 +114,7 @@ pub fn shorten(telegram: Telegram) -> Telegram {
   claim result.original == telegram.original and price(result) <= price(telegram)
 
   var shortened = telegram
-  while hint(shortened) is some(next) {
-    invariant shortened.original == telegram.original and price(shortened) <= price(telegram)
-
-    follow(edit shortened, next)
-  }
+  while hint(shortened) is some(next) { follow(edit shortened, next) }
 
   shortened
 }

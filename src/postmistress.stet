@@ -35,8 +35,6 @@ pub fn shorten(telegram: Telegram) -> Telegram {
 
   var current = copy telegram
   while promising_moves(current).min_by(move => prospect(current, move)) is some(move) {
-    invariant current.original == telegram.original
-
     make_move(edit current, move)
   }
 

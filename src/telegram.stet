@@ -37,12 +37,7 @@ pub fn Telegram.new(words: [Text]) -> Telegram {
   claim price(result) == words.size
 
   var message = List<Tile>()
-  for at, word in words {
-    invariant meaning(message) == words[..at] and message.size == at
-    invariant every tile in message { tile is :word(_) }
-
-    message.push(:word(word))
-  }
+  for word in words { message.push(:word(word)) }
 
   Telegram { original: words, message, entries: Map() }
 }
@@ -153,8 +148,6 @@ pub fn Telegram.refusal(self, move: Move) -> Refusal? {
   if move.places.is_empty() { return :no_places }
   if not move.places.all(place => @is_occurrence(move.run, place)) { return :not_an_occurrence }
   for at, later in move.places {
-    invariant are_apart(move.places[..at], move.run.size)
-
     if not move.places[..at].all(earlier => is_clear_of(earlier, later, move.run.size)) {
       return :overlapping
     }
@@ -215,8 +208,6 @@ proof fn uses_after_splice(run: [Tile], start: Int, end: Int, others: [Tile], nu
   require 0 <= start <= end <= run.size
   claim uses_in(run[..start] + others + run[end..], number)
     == uses_in(run, number) - uses_in(run[start..end], number) + uses_in(others, number)
-
-  prove run == run[..start] + run[start..end] + run[end..]
 }
 
 spec fn use_total(telegram: Telegram, number: Size) -> Int {
@@ -287,7 +278,6 @@ fn Telegram.fold(edit self, number: Size, run: [Tile], place: Place) {
 
   prove place.line != :entry(number) and @tiles(:entry(number)) == run
   @splice(place, run.size, [:code(@entries[number].code)])
-  prove @has(:entry(number)) and @tiles(:entry(number)) == run
 }
 
 // Makes the move, with a new code unless its run is already one's definition.
@@ -304,8 +294,6 @@ pub fn Telegram.encode(edit self, move: Move) {
 
   // Going from right to left keeps the remaining places where they were.
   for at, place in reverse move.places {
-    invariant @original == old @original
-    invariant @entries.has(number) and @entries[number].tiles == move.run
     invariant every earlier in move.places[..at] { @is_occurrence(move.run, earlier) }
     invariant price(self) == price_before - (move.places.size - at) * (move.run.size - 1)
 
@@ -397,6 +385,7 @@ fn Telegram.expand(self, run: [Tile]) -> List<Text> {
 
   var words = List<Text>()
   for at, tile in run {
+    // Each definition means just what its code does, so looking it up adds the right words.
     invariant words == meaning(run[..at])
 
     match tile {

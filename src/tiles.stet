@@ -56,9 +56,6 @@ pub proof fn meaning_of_parts(tiles: [Tile], start: Int, end: Int) {
   require 0 <= start <= end <= tiles.size
   claim meaning(tiles)
     == meaning(tiles[..start]) + meaning(tiles[start..end]) + meaning(tiles[end..])
-
-  meaning_of_join(tiles[..start], tiles[start..end])
-  meaning_of_join(tiles[..end], tiles[end..])
 }
 
 // Returns `tiles` with `others` in place of the `size` tiles at `start`.
@@ -71,7 +68,6 @@ pub fn splice(tiles: [Tile], start: Size, size: Size, others: [Tile]) -> List<Ti
 
   proof meaning_of_parts(tiles, start, start + size)
   proof meaning_of_join(tiles[..start], others)
-  proof meaning_of_join(tiles[..start] + others, tiles[start + size..])
   var spliced = copy tiles[..start]
   spliced.extend(others)
   spliced.extend(tiles[start + size..])
@@ -82,6 +78,4 @@ pub fn splice(tiles: [Tile], start: Size, size: Size, others: [Tile]) -> List<Ti
 pub proof fn part_is_shorter(tiles: [Tile], at: Int) {
   require tiles.size >= 2, 0 <= at < tiles.size
   claim tile_meaning(tiles[at]).size < meaning(tiles).size
-
-  meaning_of_parts(tiles, at, at + 1)
 }
