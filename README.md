@@ -23,12 +23,13 @@ Every tile costs a penny (1d). An entry in the codebook costs 1d for its code wo
 - After any changes, looking the code tiles up in the codebook gives back the original message, word for word.
 - No code contains itself, directly or through other codes.
 - The bill is a penny for each tile and each code word that's defined. Making, reusing or striking out a code changes it by exactly the amount that's worked out for the quote.
-- A replacement is accepted exactly when it's of two tiles or more, at one or more real occurrences that are in order and don't overlap, none of which is a whole definition.
+- A replacement whose places overlap is refused, and one that's refused changes nothing.
 - The places in a hint never overlap. A hint can always be followed, and takes exactly its stated saving, at least a penny, off the bill.
 - The clerk's and the postmistress's codebooks are for the same message as yours, and hers is cheaper. That last part holds because it's checked for every puzzle, and a message that fails is thrown away.
 
 ## What's only tested
 
+- That every occurrence of a run is found and offered.
 - That a hint is the largest single saving, and is given whenever there is one. That's compared with trying every run.
 - That a suitable message is found. It usually takes under a fifth of a second.
 - The screen and the keys, including that the prices and quotes on it are those above, undo, and the order in which the codebook is listed.
