@@ -1,4 +1,4 @@
-import ./helpers { in_message, plain, run_of, written }
+import ./helpers { Step, in_entry, in_message, plain, run_of, take_step, written }
 
 test "a stutter is only counted where it doesn't overlap" {
   // "a a" begins at five places here, and "a a a" at four, but neither pays.
@@ -23,6 +23,33 @@ test "he points out a code that doesn't pay" {
   var telegram = plain("a b c")
   telegram.encode(Move { run: run_of("a b"), places: [in_message(0)] })
   expect hint(telegram) == Hint { advice: :strike(0), saving: 2 }
+}
+
+test "he weighs using a code that's lying unused against striking it out" {
+  (text, advice, saving) = each(
+    ("a b c x", Advice.strike(0), 4),
+    (
+      "a b c x a b c",
+      Advice.encode(Move { run: run_of("a b c"), places: [in_message(0), in_message(4)] }),
+      4,
+    ),
+  )
+  var telegram = plain(text)
+  telegram.encode(Move { run: run_of("a b c"), places: [in_message(0)] })
+  telegram.spell_out(0, in_message(0))
+  expect hint(telegram) == Hint { advice, saving }
+}
+
+test "he finds a place for a code inside another's definition" {
+  var telegram = plain("a b c d e a b c d e a b c x a b c y a b c")
+  telegram.encode(Move { run: run_of("a b c d e"), places: [in_message(0), in_message(5)] })
+  telegram.encode(Move {
+    run: run_of("a b c"),
+    places: [in_message(2), in_message(6), in_message(10)],
+  })
+
+  move = Move { run: run_of("a b c"), places: [in_entry(0, 0)] }
+  expect hint(telegram) == Hint { advice: :encode(move), saving: 2 }
 }
 
 test "his codes contain each other" {
@@ -70,9 +97,13 @@ fn largest_saving(telegram: Telegram) -> Int {
 type Phrase = Int where 0 <= it < 5
 type Phrases = List<Phrase> where it.size <= 10
 
-test "each hint is the largest saving that there is, and comes off the bill" (phrases: Phrases) {
+fn message_of(phrases: [Phrase]) -> Text {
   texts = ["a", "a b", "b c a", "a a b c", "c a b"]
-  var telegram = plain(phrases.map(phrase => texts[phrase]).join(" "))
+  phrases.map(phrase => texts[phrase]).join(" ")
+}
+
+// Takes his hints until he has none, and compares each with trying everything.
+fn expect_best_hints(take telegram: Telegram) {
   while hint(telegram) is some(given) {
     expect given.saving == largest_saving(telegram)
     before = telegram.bill()
@@ -81,4 +112,22 @@ test "each hint is the largest saving that there is, and comes off the bill" (ph
   }
 
   expect largest_saving(telegram) == 0
+}
+
+test "each hint is the largest saving that there is, and comes off the bill" (phrases: Phrases) {
+  expect_best_hints(plain(message_of(phrases)))
+}
+
+type Steps = List<Step> where it.size <= 8
+
+test "that's still so after a player's wasteful, unused and half-applied codes" (
+  phrases: Phrases,
+  steps: Steps,
+) {
+  // The ending gives the steps something to work on, however few the phrases are.
+  var telegram = plain(message_of(phrases) + " a b a b a b c a b c")
+  for step in steps {
+    take_step(edit telegram, step)
+    expect_best_hints(telegram)
+  }
 }

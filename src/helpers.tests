@@ -1,5 +1,5 @@
-// Ways to write telegrams down in tests.
-import ./telegram { Place, Telegram }
+// Ways to write telegrams down in tests, and to make changes to them.
+import ./telegram { Move, Place, Telegram, is_clear_of }
 import ./tiles { Tile }
 
 pub fn plain(text: Str) -> Telegram { Telegram(text.words().map(word => "{word}")) }
@@ -18,4 +18,43 @@ pub fn written(telegram: Telegram) -> Text {
   })
 
   lines.join("; ")
+}
+
+// Something that a player might do, wisely or not. The numbers choose among whatever the telegram
+// has at that point, and the bits of `skipped` say which occurrences are left unticked.
+pub type Step =
+  | encode(line: u8, start: u8, size: u8, skipped: u8)
+  | spell_out(line: u8, start: u8)
+  | strike(line: u8)
+
+pub fn take_step(edit telegram: Telegram, step: Step) {
+  lines = telegram.lines()
+  match step {
+    :encode(line, start, size, skipped) => {
+      rest = telegram.tiles(lines[line % lines.size]).last_items(2 + start % 16)
+      run = copy rest.first_items(2 + size % 3)
+      var places = List<Place>()
+      for at, place in telegram.occurrences(run) {
+        is_clear = places.all(earlier => is_clear_of(earlier, place, run.size))
+        if is_clear and (skipped >> (at % 8)) % 2 == 0 { places.push(place) }
+      }
+
+      move = Move { run, places }
+      if run.size < 2 {
+        expect telegram.encode(move) fails :too_short  // The whole message has become one tile.
+      } else if places.is_empty() {
+        expect telegram.encode(move) fails :no_places
+      } else {
+        telegram.encode(move)
+      }
+    }
+    :spell_out(line, start) => {
+      chosen = lines[line % lines.size]
+      place = Place { line: chosen, start: start % telegram.tiles(chosen).size }
+      if telegram.tiles(chosen)[place.start] is :code(code) {
+        telegram.spell_out(code.number, place)
+      }
+    }
+    :strike(line) => if lines[line % lines.size] is :entry(number) { telegram.strike(number) }
+  }
 }

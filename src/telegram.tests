@@ -1,4 +1,4 @@
-import ./helpers { in_entry, in_message, plain, run_of, written }
+import ./helpers { Step, in_entry, in_message, plain, run_of, take_step, written }
 
 test "a plain message costs a penny a word, and reads back as it was written" (words: List<Text>) {
   telegram = Telegram.new(words)
@@ -85,41 +85,6 @@ test "striking a code out spells it out in definitions too, and frees its code w
   telegram.strike(0)
   expect written(telegram) == "BADGER BADGER a b; BADGER = a b c" and telegram.bill() == 8
   expect telegram.free_number() == 0
-}
-
-// The numbers choose among whatever the telegram has at that point.
-type Step = encode(u8, u8, u8, u8) | spell_out(u8, u8) | strike(u8)
-
-fn take_step(edit telegram: Telegram, step: Step) {
-  lines = telegram.lines()
-  match step {
-    :encode(line, start, size, skipped) => {
-      rest = telegram.tiles(lines[line % lines.size]).last_items(2 + start % 16)
-      run = copy rest.first_items(2 + size % 3)
-      var places = List<Place>()
-      for at, place in telegram.occurrences(run) {
-        is_clear = places.all(earlier => is_clear_of(earlier, place, run.size))
-        if is_clear and at != skipped % 4 { places.push(place) }
-      }
-
-      move = Move { run, places }
-      if run.size < 2 {
-        expect telegram.encode(move) fails :too_short  // The whole message has become one tile.
-      } else if places.is_empty() {
-        expect telegram.encode(move) fails :no_places
-      } else {
-        telegram.encode(move)
-      }
-    }
-    :spell_out(line, start) => {
-      chosen = lines[line % lines.size]
-      place = Place { line: chosen, start: start % telegram.tiles(chosen).size }
-      if telegram.tiles(chosen)[place.start] is :code(code) {
-        telegram.spell_out(code.number, place)
-      }
-    }
-    :strike(line) => if lines[line % lines.size] is :entry(number) { telegram.strike(number) }
-  }
 }
 
 // Decodes from the printed form alone. It reads the codebook from the top, so it fails if an entry
