@@ -10,8 +10,8 @@ const end = "\x1b[F"
 
 type Game { app: App, session: ui.Session }
 
-fn Game.new(size: (Int, Int) = (80, 24)) -> Game {
-  Game { app: App(1), session: ui.Session.new(size) }
+fn Game.new(size: (Int, Int) = (80, 24), seed: u32 = 1) -> Game {
+  Game { app: App(seed), session: ui.Session.new(size) }
 }
 
 fn Game.press(edit self, keys: Str) -> ignorable tui.Frame {
@@ -142,6 +142,72 @@ test "a hint may be to strike out a code" {
   expect game.bill_after(end + " " + left + " \r") == 47
   expect game.screen_after("h").contains("with x, and you'll save 2d")
   expect game.bill_after("x") == 45
+}
+
+// The first message of this seed says "do come" four times running, and later five times.
+const stuttering_seed = 6
+
+// These keys select the middle "do come do come" of the first stutter, which overlaps both others.
+const middle_of_stutter = right.repeat(4) + " " + right.repeat(3)
+
+test "a run that overlaps itself is quoted only for the places that fit" {
+  var game = Game(seed: stuttering_seed)
+  expect game.screen_after(middle_of_stutter).contains("4 tiles in 3 places. A code saves 4d.")
+  screen = game.screen_after(" ")
+  expect screen.contains("STOP  do  come [do  come  do  come] do  come  STOP")
+  expect screen.contains("STOP [do  come  do  come][do  come")
+  expect screen.contains("3 × 3d saved, less 5d to define it: saves 4d")
+  expect screen.contains("3 of 7 ticked.")
+  expect game.bill_after("\r") == 44
+  expect game.screen_after("").contains("STOP  do  come  ACORN  do  come  STOP")
+  expect game.screen_after("").contains("STOP  ACORN  ACORN  do  come  STOP")
+}
+
+test "ticking a place unticks those that it overlaps, and Enter replaces just what's ticked" {
+  var game = Game(seed: stuttering_seed)
+  blocked = game.screen_after(middle_of_stutter + " " + left)
+  expect blocked.contains("This place overlaps a ticked one") and blocked.contains("saves 4d")
+  expect game.lit_after("") == "(do  come  do  come)"
+
+  // The first place takes over from the middle one, which makes room for the third.
+  moved = game.screen_after(" ")
+  expect moved.contains("STOP [do  come  do  come](do  come  do  come) STOP")
+  expect moved.contains("3 of 7 ticked.")
+  expect game.screen_after(right + right + " ")
+    .contains("4 × 3d saved, less 5d to define it: saves 7d")
+
+  // In the second stutter, one place takes over from two.
+  expect game.screen_after(right + right + " ")
+    .contains("3 × 3d saved, less 5d to define it: saves 4d")
+  expect game.bill_after("\r") == 44
+  expect game.screen_after("").contains("dearest  STOP  ACORN  ACORN  STOP")
+  expect game.screen_after("").contains("STOP  do  come  ACORN  do  come  do  come  STOP")
+}
+
+test "Enter on a place that's blocked leaves it alone, and goes to the first new tile" {
+  var game = Game(seed: stuttering_seed)
+  expect game.bill_after(middle_of_stutter + " " + right + "\r") == 44
+  expect game.screen_after("").contains("STOP  do  come  ACORN  do  come  STOP")
+  expect game.lit_after("") == "ACORN" and game.lit_after(left) == "come"
+}
+
+test "a hint on a stutter counts the four places that fit, and not the seven that there are" {
+  var game = Game(seed: stuttering_seed)
+  screen = game.screen_after("h")
+  expect screen.contains("Code this in 4 places, and you'll save 7d.")
+  expect screen.contains("dearest  STOP [do  come  do  come][do  come  do  come] STOP")
+  expect game.screen_after(left).contains("4 of 7 ticked.")
+  expect game.bill_after("\r") == 48 - 7
+  expect game.screen_after("").contains("dearest  STOP  ACORN  ACORN  STOP")
+  expect game.screen_after("").contains("STOP  ACORN  ACORN  do  come  STOP")
+}
+
+test "a hint whose ticks are changed is quoted again" {
+  var game = Game(seed: stuttering_seed)
+  screen = game.screen_after("h" + right + " ")
+  expect screen.contains("3 × 3d saved, less 5d to define it: saves 4d")
+  expect not screen.contains("you'll save")
+  expect game.bill_after("\r") == 48 - 4
 }
 
 test "the clerk shows the codebook behind his price, and it can't be changed or taken" {
