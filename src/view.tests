@@ -1,4 +1,6 @@
 // A Session runs the view with no terminal.
+import ./helpers { written }
+import ./telegram { Telegram }
 
 const up = "\x1b[A"
 const down = "\x1b[B"
@@ -145,7 +147,7 @@ test "a hint may be to strike out a code" {
 }
 
 // The first message of this seed says "do come" four times running, and later five times.
-const stuttering_seed = 6
+const stuttering_seed: u32 = 6
 
 // These keys select the middle "do come do come" of the first stutter, which overlaps both others.
 const middle_of_stutter = right.repeat(4) + " " + right.repeat(3)
@@ -289,6 +291,7 @@ table Press   | keys: Text {
   enter       | "\r"
   escape      | escape
   short_run   | " " + right + " "
+  short_code  | " " + right + " \r"
   take_hint   | "h\r"
   hint        | "h"
   open        | "o"
@@ -297,6 +300,8 @@ table Press   | keys: Text {
   redo        | "r"
   wipe        | "w"
   send        | "s"
+  next        | "n"
+  back        | "b"
   clerks_book | "c"
   record_book | "p"
   help        | "?"
@@ -305,11 +310,12 @@ table Press   | keys: Text {
 type Presses = List<Press> where it.size <= 40
 
 test "no keys on any screen can change the message or lose the cursor" (
+  seed: u32?,
   presses: Presses,
   size: (u8, u8),
 ) {
   set_time_limit(120s)
-  var game = Game((size.0 % 100, size.1 % 30))
+  var game = Game((size.0 % 100, size.1 % 30), seed else stuttering_seed)
   for press in presses {
     game.press(press.keys)
     round = game.app.round()
@@ -320,4 +326,122 @@ test "no keys on any screen can change the message or lose the cursor" (
   edit last = game.app.round()
   for _ in 0..2 * presses.size { last.desk.undo() }
   expect last.desk.telegram == last.puzzle.plain
+}
+
+// What the player has done with one message, as the test expects it to be.
+type Work { now: Telegram, past: List<Telegram> = [], future: List<Telegram> = [] }
+
+// A whole job at the desk, since single random keys seldom add up to one.
+type Errand =
+  | short_code
+  | long_code
+  | take_hint
+  | open
+  | strike
+  | wipe
+  | undo
+  | redo
+  | next
+  | back
+  | send
+
+type Errands = List<(Errand, u8)> where it.size <= 16
+
+// Adds the bill up from the labels alone.
+fn counted_bill(telegram: Telegram) -> Int { written(telegram).replace(" =", "").words().count() }
+
+// The saving that's quoted below the board.
+fn quoted_saving(screen: Str) -> Int {
+  status = screen.lines()[20..22].join(" ")
+  if status.contains("saves nothing") { return 0 }
+  for (words, sign) in [("saves ", 1), ("you'll save ", 1), ("wastes ", -1)] {
+    if status.cut_text(words) is (_, some(rest)) {
+      return sign * (rest.cut('d').0.to_int() else panic("a quote has no number: {status}"))
+    }
+  }
+
+  panic("nothing is quoted: {status}")
+}
+
+fn Game.expect_saving(edit self, key: Str, saving: Int) {
+  before = counted_bill(@app.round().desk.telegram)
+  @press(key)
+  expect counted_bill(@app.round().desk.telegram) == before - saving
+}
+
+// Ends a selection, ticks or unticks another place if `pick` is odd, and makes the move if it can.
+fn Game.code_selection(edit self, pick: u8) {
+  @press(" ")
+  if @app.round().desk.mode is :choosing(_) and pick % 2 == 1 { @press(right + " ") }
+  if @app.round().desk.mode is :choosing(choice) and not choice.move().places.is_empty() {
+    @expect_saving("\r", quoted_saving(@screen_after("")))
+  } else {
+    @press(escape)
+  }
+}
+
+// Starts and ends at the desk, with nothing selected.
+fn Game.run_errand(edit self, errand: Errand, pick: u8) {
+  match errand {
+    :short_code | :long_code => {
+      stretch = if errand is :short_code { 1 } else { 3 }
+      @press(
+        (if pick % 3 == 0 { left } else { right }).repeat(pick % 8) + " " + right.repeat(stretch)
+      )
+      @code_selection(pick)
+    }
+    :take_hint => if @screen_after("h").contains("you'll save") {
+      key = if @app.round().desk.mode is :choosing(_) { "\r" } else { "x" }
+      @expect_saving(key, quoted_saving(@screen_after("")))
+    }
+    :strike => {
+      screen = @screen_after(if pick % 2 == 1 { "\t" } else { escape })
+      if screen.contains("x strikes it out") { @expect_saving("x", -quoted_saving(screen)) }
+    }
+    :open => _ = @press("o")
+    :wipe => _ = @press("w")
+    :undo => _ = @press("u")
+    :redo => _ = @press("r")
+    :next => _ = @press("n")
+    :back => _ = @press("b")
+    :send => _ = @press("s" + escape)
+  }
+}
+
+test "prices and quotes on the screen are true, and each round keeps its own work and history" (
+  seed: u32?,
+  errands: Errands,
+) {
+  set_time_limit(120s)
+  var game = Game(seed: seed else stuttering_seed), current = 0
+  var works: List<Work> = [Work { now: game.app.round().puzzle.plain }]
+  for (errand, pick) in errands {
+    game.run_errand(errand, pick)
+    round = game.app.round()
+    if errand is :next { current += 1 }
+    if errand is :back and current > 0 { current -= 1 }
+    if current == works.size { works.push(Work { now: round.puzzle.plain }) }
+
+    edit work = works[current]
+    match errand {
+      :undo => if work.past.pop() is some(earlier) {
+        work.future.push(replace(edit work.now, earlier))
+      }
+      :redo => if work.future.pop() is some(later) { work.past.push(replace(edit work.now, later)) }
+      :next | :back | :send => {}
+      :short_code | :long_code | :take_hint | :open | :strike | :wipe => {
+        changed = if errand is :wipe { round.puzzle.plain } else { round.desk.telegram }
+        if changed != work.now {
+          work.past.push(replace(edit work.now, changed))
+          work.future.clear()
+        }
+      }
+    }
+
+    expect round.desk.telegram == work.now
+    (clerks, record) = (counted_bill(round.puzzle.clerks), counted_bill(round.puzzle.record))
+    prices = "Your bill {counted_bill(work.now)}d   Clerk {clerks}d   Postmistress {record}d"
+    screen = game.screen_after("")
+    expect screen.contains(prices) and screen.contains("No. {current + 1} ")
+  }
 }
