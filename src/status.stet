@@ -69,9 +69,8 @@ fn selecting(desk: Desk) -> List<Run> {
 
 fn choosing(telegram: Telegram, choice: Choice, is_blocked: Bool) -> List<Run> {
   move = choice.move()
-  existing = telegram.code_for(move.run)
-  name = tiles.code_word(existing else telegram.free_number())
-  cost: Text = if existing is none {
+  name = tiles.code_word(telegram.number_for(move.run))
+  cost: Text = if telegram.code_for(move.run) is none {
     "less {telegram.definition_cost(move.run)}d to define it"
   } else {
     "and it's already defined"

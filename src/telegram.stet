@@ -1,5 +1,7 @@
 // A message, its codebook and their bill. Only this module can change them, and every change has to
 // keep the claims on Telegram.
+part lemmas/telegram
+
 import ./tiles { Code, Tile, meaning, tile_meaning }
 
 // Every tile costs a penny, and so does naming the code word that an entry defines.
@@ -159,6 +161,9 @@ pub fn Telegram.refusal(self, move: Move) -> Refusal? {
 // The code that's already defined as just this run, if there is one.
 pub fn Telegram.code_for(self, run: [Tile]) -> Size? {
   claim if result is some(number) { @entries.has(number) and @entries[number].tiles == run }
+  claim if result is none {
+    every _, entry in @entries { entry.tiles != run }
+  }
 
   for number, entry in @entries {
     if entry.tiles == run { return number }
@@ -176,6 +181,9 @@ pub fn Telegram.free_number(self) -> Size {
   number
 }
 
+// The code that a move would put in place of this run.
+pub fn Telegram.number_for(self, run: [Tile]) -> Size { @code_for(run) else @free_number() }
+
 // What it costs to have a code for this run, which is nothing if there's one already.
 pub fn Telegram.definition_cost(self, run: [Tile]) -> Int {
   if @code_for(run) is none { naming_fee + run.size } else { 0 }
@@ -189,8 +197,13 @@ pub fn Telegram.saving(self, move: Move) -> Int {
 // Returns the number of a code for `run`, and adds one to the codebook if there's none.
 fn Telegram.define(edit self, run: [Tile]) -> Size {
   proved require run.size >= 2 and are_defined(run, @entries)
+  claim result == (old self).number_for(run)
   claim @entries.has(result) and @entries[result].tiles == run
   claim @original == old @original and @message == old @message
+  claim every number: Size {
+    if number != result { @entries.has(number) == (old @entries).has(number) }
+  }
+
   claim every number, entry in old @entries { @entries.get(number) == entry }
   claim price(self) == price(old self) + (old self).definition_cost(run)
 
@@ -222,6 +235,28 @@ spec fn is_unused(telegram: Telegram, number: Size) -> Bool {
     }
 }
 
+// Whether `others` have taken the place of `size` tiles, and nothing else has changed.
+pub spec fn is_spliced(
+  before: Telegram,
+  after: Telegram,
+  place: Place,
+  size: Int,
+  others: [Tile],
+) -> Bool {
+  before.has(place.line)
+    and 0 <= size
+    and place.start + size <= before.tiles(place.line).size
+    and (every line: Line { after.has(line) == before.has(line) })
+    and (every number, entry in before.entries { after.entries[number].code == entry.code })
+    and (every line: Line {
+      if line != place.line and before.has(line) { after.tiles(line) == before.tiles(line) }
+    })
+    and after.tiles(place.line)
+      == before.tiles(place.line)[..place.start]
+        + others
+        + before.tiles(place.line)[place.start + size..]
+}
+
 // Swaps `size` tiles for others that mean the same. This is the only way that a line changes.
 fn Telegram.splice(edit self, place: Place, size: Size, others: [Tile]) {
   proved require @has(place.line) and place.start + size <= @tiles(place.line).size
@@ -237,15 +272,7 @@ fn Telegram.splice(edit self, place: Place, size: Size, others: [Tile]) {
         + uses_in(others, number)
   }
 
-  claim every line: Line { @has(line) == (old self).has(line) }
-  claim every line: Line {
-    if line != place.line and @has(line) { @tiles(line) == (old self).tiles(line) }
-  }
-
-  claim @tiles(place.line)
-    == (old self).tiles(place.line)[..place.start]
-      + others
-      + (old self).tiles(place.line)[place.start + size..]
+  claim is_spliced(old self, self, place, size, others)
 
   spliced = tiles.splice(@tiles(place.line), place.start, size, others)
   prove every number: Size {
@@ -270,6 +297,8 @@ fn Telegram.fold(edit self, number: Size, run: [Tile], place: Place) {
   claim @original == old @original
   claim price(self) == price(old self) - (run.size - 1)
   claim @entries.has(number) and @entries[number].tiles == run
+  claim @entries[number].code == (old @entries)[number].code
+  claim is_spliced(old self, self, place, run.size, [:code(@entries[number].code)])
   claim every other: Place {
     if (old self).is_occurrence(run, other) and is_clear_of(other, place, run.size) {
       @is_occurrence(run, other)
@@ -280,10 +309,50 @@ fn Telegram.fold(edit self, number: Size, run: [Tile], place: Place) {
   @splice(place, run.size, [:code(@entries[number].code)])
 }
 
+spec fn begins_at(places: [Place], line: Line, at: Int) -> Bool {
+  any place in places { place.line == line and place.start == at }
+}
+
+// Reads a line's tiles from `at` on. Where one of the places begins, it writes `code` and skips the
+// run. It copies every other tile.
+spec fn coded(row: [Tile], at: Int, line: Line, places: [Place], size: Int, code: Tile) -> [Tile] {
+  decreases row.size - at
+
+  if not (0 <= at < row.size) or size < 1 { return [] }
+  if begins_at(places, line, at) {
+    [code] + coded(row, min(at + size, row.size), line, places, size, code)
+  } else {
+    [row[at]] + coded(row, at + 1, line, places, size, code)
+  }
+}
+
+// Whether the run's code has replaced it at the move's places, and nothing else has changed.
+pub spec fn is_encoded(before: Telegram, after: Telegram, move: Move) -> Bool {
+  number = before.number_for(move.run)
+  after.entries.has(number)
+    and after.entries[number].tiles == move.run
+    and (every line: Line {
+      after.has(line) == (before.has(line) or line == :entry(number))
+    })
+    and every line: Line {
+      if before.has(line) {
+        after.tiles(line) == coded(
+          before.tiles(line),
+          0,
+          line,
+          move.places,
+          move.run.size,
+          :code(after.entries[number].code),
+        )
+      }
+    }
+}
+
 // Makes the move, with a new code unless its run is already one's definition.
 pub fn Telegram.encode(edit self, move: Move) {
   claim succeeds == is_legal(old self, move)
   claim if succeeds { price(self) == price(old self) - (old self).saving(move) }
+  claim if succeeds { is_encoded(old self, self, move) }
   claim if fails { identical(self, old self) }
   claim @original == old @original
 
@@ -291,13 +360,50 @@ pub fn Telegram.encode(edit self, move: Move) {
 
   number = @define(move.run)
   spec price_before = price(self)
+  spec defined = self
+  spec code: Tile = :code(@entries[number].code)
+  prove every line: Line {
+    if @has(line) {
+      @tiles(line)
+        == coded(@tiles(line), 0, line, move.places[move.places.size..], move.run.size, code)
+    }
+  } by {
+    if @has(line) {
+      coded_copies(
+        @tiles(line),
+        0,
+        @tiles(line).size,
+        line,
+        move.places[move.places.size..],
+        move.run.size,
+        code,
+      )
+    }
+  }
 
   // Going from right to left keeps the remaining places where they were.
   for at, place in reverse move.places {
     invariant every earlier in move.places[..at] { @is_occurrence(move.run, earlier) }
     invariant price(self) == price_before - (move.places.size - at) * (move.run.size - 1)
+    invariant @entries.has(number)
+      and @entries[number].tiles == move.run
+      and code == :code(@entries[number].code)
+    invariant every line: Line { @has(line) == defined.has(line) }
+    invariant every line: Line {
+      if @has(line) {
+        @tiles(line) == coded(defined.tiles(line), 0, line, move.places[at..], move.run.size, code)
+      }
+    }
 
     @fold(number, move.run, place)
+    prove every line: Line {
+      if @has(line) {
+        @tiles(line) == coded(defined.tiles(line), 0, line, move.places[at..], move.run.size, code)
+      }
+    } by {
+      coded_first_last(defined.tiles(line), line, move.places[at..], move.run.size, code)
+      prove move.places[at..][1..] == move.places[at + 1..]
+    }
   }
 }
 
