@@ -247,7 +247,7 @@ pub spec fn is_spliced(
     and 0 <= size
     and place.start + size <= before.tiles(place.line).size
     and (every line: Line { after.has(line) == before.has(line) })
-    and (every number, entry in before.entries { after.entries[number].code == entry.code })
+    and (every number, entry in before.entries { after.entries.get(number)?.code == entry.code })
     and (every line: Line {
       if line != place.line and before.has(line) { after.tiles(line) == before.tiles(line) }
     })
@@ -433,6 +433,7 @@ pub fn Telegram.spell_out(edit self, number: Size, place: Place) {
   claim @entries[number].tiles == (old @entries)[number].tiles
   claim price(self) == price(old self) + @entries[number].tiles.size - 1
   claim use_total(self, number) == use_total(old self, number) - 1
+  claim is_spliced(old self, self, place, 1, @entries[number].tiles)
 
   definition = copy @entries[number].tiles
   proof is_not_in_own_definition(self, number)
@@ -463,20 +464,59 @@ fn Telegram.find_use(self, number: Size) -> Place? {
   none
 }
 
+// The tiles, with `definition` in place of each tile of this code.
+spec fn spelled_out(row: [Tile], number: Size, definition: [Tile]) -> [Tile] {
+  row.flat_map(tile => if tile.is_code(number) { definition } else { [tile] })
+}
+
+// Whether this code has been spelled out everywhere and has left the codebook, and nothing else has
+// changed.
+pub spec fn is_struck(before: Telegram, after: Telegram, number: Size) -> Bool {
+  before.entries.has(number)
+    and (every line: Line {
+      after.has(line) == (before.has(line) and line != :entry(number))
+    })
+    and every line: Line {
+      if after.has(line) {
+        after.tiles(line) == spelled_out(before.tiles(line), number, before.entries[number].tiles)
+      }
+    }
+}
+
 // Spells a code out everywhere, and takes it out of the codebook.
 pub fn Telegram.strike(edit self, number: Size) {
   require @entries.has(number)
   claim @original == old @original and not @entries.has(number)
   claim price(self) == price(old self) + (old self).worth(number)
+  claim is_struck(old self, self, number)
 
+  spec definition = @entries[number].tiles
+  proof is_not_in_own_definition(self, number)
   spec growth = @entries[number].tiles.size - 1
   spec price_after = price(self) + use_total(self, number) * growth
   while @find_use(number) is some(place) {
     invariant @original == old @original
     invariant @entries.has(number) and @entries[number].tiles.size - 1 == growth
     invariant price(self) + use_total(self, number) * growth == price_after
+    invariant @entries[number].tiles == definition
+    invariant every line: Line { @has(line) == (old self).has(line) }
+    invariant every line: Line {
+      if @has(line) {
+        spelled_out(@tiles(line), number, definition)
+          == spelled_out((old self).tiles(line), number, definition)
+      }
+    }
 
+    proof one_spelled_early(@tiles(place.line), place.start, number, definition)
     @spell_out(number, place)
+  }
+
+  prove every line: Line {
+    if @has(line) {
+      @tiles(line) == spelled_out((old self).tiles(line), number, definition)
+    }
+  } by {
+    nothing_to_spell(@tiles(line), number, definition)
   }
 
   prove use_total(self, number) == 0

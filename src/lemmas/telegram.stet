@@ -65,3 +65,19 @@ proof fn coded_first_last(row: [Tile], line: Line, places: [Place], size: Int, c
     coded_ignores_first(row, 0, line, places, size, code)
   }
 }
+
+proof fn nothing_to_spell(row: [Tile], number: Size, definition: [Tile]) {
+  require every tile in row { not tile.is_code(number) }
+  claim spelled_out(row, number, definition) == row
+}
+
+// Spelling one tile out before the rest makes no difference in the end.
+proof fn one_spelled_early(row: [Tile], at: Int, number: Size, definition: [Tile]) {
+  require 0 <= at < row.size, row[at].is_code(number)
+  require every tile in definition { not tile.is_code(number) }
+  claim spelled_out(row[..at] + definition + row[at + 1..], number, definition)
+    == spelled_out(row, number, definition)
+
+  nothing_to_spell(definition, number, definition)
+  prove row == row[..at] + [row[at]] + row[at + 1..]
+}
