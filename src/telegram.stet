@@ -63,6 +63,20 @@ pub fn Telegram.tiles(self, line: Line) -> [Tile] {
 // The message, and then the codebook. That's listed shortest phrase first, so an entry only
 // contains codes that are above it.
 pub fn Telegram.lines(self) -> List<Line> {
+  claim every line: Line { result.has(line) == @has(line) }
+  claim every later in 0..result.size {
+    every earlier in 0..later { result[earlier] != result[later] }
+  }
+
+  claim result[0] is :message
+  claim every later in 1..result.size {
+    every earlier in 1..later {
+      if result[earlier] is :entry(above) and result[later] is :entry(below) {
+        word_count(self, above) <= word_count(self, below)
+      }
+    }
+  }
+
   numbers = @entries.keys().sorted_by(number => (@entries[number].code.words.value.size, number))
   var lines: List<Line> = [:message]
   for number in numbers { lines.push(:entry(number)) }
@@ -106,11 +120,35 @@ pub fn Telegram.is_occurrence(self, run: [Tile], place: Place) -> Bool {
     and (place.line is :message or run.size < line.size)
 }
 
+pub spec fn Telegram.has_tile(self, place: Place) -> Bool {
+  @has(place.line) and place.start < @tiles(place.line).size
+}
+
 // The place of every tile, in reading order.
 pub fn Telegram.places(self) -> List<Place> {
+  claim every place: Place { result.has(place) == @has_tile(place) }
+  claim are_apart(result, 1)
+
   var places = List<Place>()
-  for line in @lines() {
-    for start in 0..@tiles(line).size { places.push(Place { line, start }) }
+  lines = @lines()
+  for at, line in lines {
+    invariant every place: Place {
+      places.has(place) == (@has_tile(place) and lines[..at].has(place.line))
+    }
+
+    invariant are_apart(places, 1)
+
+    for start in 0..@tiles(line).size {
+      invariant every place: Place {
+        places.has(place)
+          == (@has_tile(place)
+            and (lines[..at].has(place.line) or (place.line == line and place.start < start)))
+      }
+
+      invariant are_apart(places, 1)
+
+      places.push(Place { line, start })
+    }
   }
 
   places
@@ -118,6 +156,13 @@ pub fn Telegram.places(self) -> List<Place> {
 
 // Every occurrence of `run` in reading order, including those that overlap each other.
 pub fn Telegram.occurrences(self, run: [Tile]) -> List<Place> {
+  claim every place in result { @is_occurrence(run, place) }
+  claim every place: Place {
+    if run.size >= 1 and @is_occurrence(run, place) { result.has(place) }
+  }
+
+  claim are_apart(result, 1)
+
   @places().filter(place => @is_occurrence(run, place))
 }
 
@@ -588,4 +633,19 @@ pub proof fn no_code_contains_itself(telegram: Telegram, chain: [Size]) {
 
   inner_code_is_shorter(telegram, chain[chain.size - 2], chain[chain.size - 1])
   if chain.size > 2 { no_code_contains_itself(telegram, chain[..chain.size - 1]) }
+}
+
+// A definition only contains codes that are listed above it.
+pub proof fn codes_contain_only_earlier_ones(telegram: Telegram, outer_at: Size, inner_at: Size) {
+  claim if telegram.lines().get(outer_at) is some(:entry(outer))
+      and telegram.lines().get(inner_at) is some(:entry(inner))
+      and contains(telegram, outer, inner) {
+    inner_at < outer_at
+  }
+
+  if telegram.lines().get(outer_at) is some(:entry(outer))
+      and telegram.lines().get(inner_at) is some(:entry(inner))
+      and contains(telegram, outer, inner) {
+    inner_code_is_shorter(telegram, outer, inner)
+  }
 }
