@@ -1,6 +1,6 @@
 // The clerk. He always takes the largest saving in sight and never looks ahead, which is how he can
 // be beaten.
-import ./telegram { Move, Place, Telegram, are_apart, is_clear_of, is_legal, price }
+import ./telegram { Move, Place, Telegram, are_apart, is_clear_of, is_legal, move_saving, price }
 import ./tiles { Tile }
 
 pub type Advice = encode(Move) | strike(Size)
@@ -49,11 +49,11 @@ fn repeats(telegram: Telegram) -> List<(Size, List<Place>)> {
 
 // For each run that it would pay to code, the move that saves most.
 pub fn paying_moves(telegram: Telegram) -> List<Move> {
-  claim every move in result { is_legal(telegram, move) and telegram.saving(move) > 0 }
+  claim every move in result { is_legal(telegram, move) and move_saving(telegram, move) > 0 }
 
   var moves = List<Move>()
   for (size, places) in repeats(telegram) {
-    invariant every move in moves { is_legal(telegram, move) and telegram.saving(move) > 0 }
+    invariant every move in moves { is_legal(telegram, move) and move_saving(telegram, move) > 0 }
 
     run = telegram.tiles(places[0].line)[places[0].start..places[0].start + size]
     move = move_for(telegram, run, places)
@@ -65,7 +65,7 @@ pub fn paying_moves(telegram: Telegram) -> List<Move> {
 
 spec fn is_honest(telegram: Telegram, hint: Hint) -> Bool {
   hint.saving > 0 and match hint.advice {
-    :encode(move) => is_legal(telegram, move) and hint.saving == telegram.saving(move)
+    :encode(move) => is_legal(telegram, move) and hint.saving == move_saving(telegram, move)
     :strike(number) => telegram.entries.has(number) and hint.saving == -telegram.worth(number)
   }
 }

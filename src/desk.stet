@@ -1,7 +1,7 @@
 // The player's work on one telegram. This module knows nothing about the screen.
 import ./choice { Choice }
 import ./clerk
-import ./telegram { Place, Telegram }
+import ./telegram { Move, Place, Telegram, is_encoded, move_saving, price }
 import ./tiles { Tile }
 
 pub type Direction = back | forward
@@ -9,9 +9,16 @@ pub type Direction = back | forward
 pub type Mode =
   | browsing
   | selecting(anchor: Size)  // The run reaches from this tile to the cursor, in the cursor's line.
-  | choosing(Choice)         // The cursor is at the start of one of the candidates.
+  | choosing(Choice)
 
 type Snapshot { telegram: Telegram, cursor: Place }
+
+// Whether the choice is among all the occurrences of its run in this telegram, and nothing else.
+spec fn is_choice_in(telegram: Telegram, choice: Choice) -> Bool {
+  every place: Place {
+    choice.candidates.has(place) == telegram.is_occurrence(choice.run, place)
+  }
+}
 
 pub type Desk {
   pub readonly telegram: Telegram,
@@ -22,6 +29,9 @@ pub type Desk {
   past: List<Snapshot> = [],
   future: List<Snapshot> = [],
 }
+  claim if @mode is :choosing(choice) {
+    is_choice_in(@telegram, choice) and choice.candidates.has(@cursor)
+  }
 
 pub fn Desk.new(take telegram: Telegram) -> Desk {
   require not telegram.message.is_empty()  // The cursor has to be on a tile.
@@ -76,6 +86,10 @@ pub fn Desk.cancel(edit self) { @mode = :browsing }
 
 // The selected occurrence and as many others as fit around it, or none if there's nothing to code.
 pub fn Desk.proposal(self) -> Choice? {
+  claim if result is some(choice) {
+    is_choice_in(@telegram, choice) and not choice.candidates.is_empty()
+  }
+
   (place, run) = try @selection()
   candidates = @telegram.occurrences(run)
   if run.size < 2 or candidates.is_empty() { return none }
@@ -104,10 +118,12 @@ pub fn Desk.toggle(edit self) {
 
 fn Desk.snapshot(self) -> Snapshot { Snapshot { telegram: @telegram, cursor: @cursor } }
 
-// Comes before each change to the telegram, so that it can be undone.
+// Comes before each change to the telegram, so that it can be undone. It also drops any selection
+// or choice, whose places the change would move.
 fn Desk.remember(edit self) {
   @past.push(@snapshot())
   @future.clear()
+  @mode = :browsing
 }
 
 fn Desk.restore(edit self, take snapshot: Snapshot) {
@@ -138,6 +154,15 @@ pub fn Desk.redo(edit self) {
 
 // Replaces the ticked occurrences.
 pub fn Desk.confirm(edit self) {
+  // It's never refused, so the panic below can't happen.
+  claim Telegram.encode never failed
+  claim if (old @mode) is :choosing(choice) and not choice.move().places.is_empty() {
+    is_encoded(old @telegram, @telegram, choice.move())
+      and price(@telegram) == price(old @telegram) - move_saving(old @telegram, choice.move())
+  } else {
+    identical(@telegram, old @telegram)
+  }
+
   :choosing(choice) = @mode else return
   move = choice.move()
   if move.places.is_empty() {
@@ -151,7 +176,6 @@ pub fn Desk.confirm(edit self) {
   @remember()
   @telegram.encode(move) catch _ { panic("ticked places are occurrences that don't overlap") }
   @cursor = Place { line: landing.line, start: landing.start - earlier * (move.run.size - 1) }
-  @mode = :browsing
 }
 
 // Puts its definition in place of the code tile at the cursor.
@@ -211,12 +235,13 @@ pub fn Desk.ask_for_hint(edit self) {
     :encode(move) => {
       var choice = Choice(move.run, @telegram.occurrences(move.run))
       for place in move.places { choice.toggle(place) }
-      @mode = :choosing(choice)
       @cursor = move.places[0]
+      @mode = :choosing(choice)
       places = move.places.size.with_noun("place", "places")
       @notice = "The clerk taps the form. “Code this in {places}, and you'll save {hint.saving}d.”"
     }
     :strike(number) => {
+      @mode = :browsing
       @cursor = Place { line: :entry(number), start: 0 }
       name = tiles.code_word(number)
       @notice = "The clerk tuts. “Strike out {name} with x, and you'll save {hint.saving}d.”"

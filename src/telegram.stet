@@ -234,8 +234,16 @@ pub fn Telegram.definition_cost(self, run: [Tile]) -> Int {
   if @code_for(run) is none { naming_fee + run.size } else { 0 }
 }
 
+// Each place swaps the run for one tile, and a run that has no code yet needs an entry.
+pub spec fn move_saving(telegram: Telegram, move: Move) -> Int {
+  fee = if telegram.code_for(move.run) is none { 1 + move.run.size } else { 0 }
+  move.places.size * (move.run.size - 1) - fee
+}
+
 // How many pennies the move would take off the bill. It's negative for a move that doesn't pay.
 pub fn Telegram.saving(self, move: Move) -> Int {
+  claim result == move_saving(self, move)
+
   move.places.size * (move.run.size - 1) - @definition_cost(move.run)
 }
 
@@ -396,7 +404,7 @@ pub spec fn is_encoded(before: Telegram, after: Telegram, move: Move) -> Bool {
 // Makes the move, with a new code unless its run is already one's definition.
 pub fn Telegram.encode(edit self, move: Move) {
   claim succeeds == is_legal(old self, move)
-  claim if succeeds { price(self) == price(old self) - (old self).saving(move) }
+  claim if succeeds { price(self) == price(old self) - move_saving(old self, move) }
   claim if succeeds { is_encoded(old self, self, move) }
   claim if fails { identical(self, old self) }
   claim @original == old @original
