@@ -26,6 +26,21 @@ pub fn Choice.new(take run: List<Tile>, take candidates: List<Place>) -> Choice 
   Choice { run, candidates }
 }
 
+// Starts with the move's places ticked.
+pub fn Choice.of_move(move: Move, take candidates: List<Place>) -> Choice {
+  proved require move.run.size >= 2 and are_apart(move.places, move.run.size)
+  proved require are_apart(candidates, 1) and every place in move.places { candidates.has(place) }
+  claim result.run == move.run and result.candidates == old candidates
+  claim every place: Place { result.move().places.has(place) == move.places.has(place) }
+  claim result.move().places.size == move.places.size
+
+  choice = Choice { run: move.run, candidates, ticked: move.places }
+  spec chosen = choice.move().places
+  proof pigeonhole(chosen, place => place, move.places)
+  proof pigeonhole(move.places, place => place, chosen)
+  choice
+}
+
 fn overlap(a: Place, b: Place, size: Size) -> Bool {
   not is_clear_of(a, b, size) and not is_clear_of(b, a, size)
 }

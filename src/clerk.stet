@@ -100,7 +100,8 @@ pub proof fn hints_never_overlap(telegram: Telegram, first: Size, second: Size, 
 
 fn follow(edit telegram: Telegram, hint: Hint) {
   proved require is_honest(telegram, hint)
-  claim succeeds and price(telegram) == price(old telegram) - hint.saving
+  claim Telegram.encode never failed
+  claim price(telegram) == price(old telegram) - hint.saving
   claim telegram.original == (old telegram).original
 
   match hint.advice {

@@ -1,7 +1,7 @@
 // The player's work on one telegram. This module knows nothing about the screen.
 import ./choice { Choice }
-import ./clerk
-import ./telegram { Move, Place, Telegram, is_encoded, move_saving, price }
+import ./clerk { Hint }
+import ./telegram { Move, Place, Telegram, is_encoded, is_spliced, is_struck, move_saving, price }
 import ./tiles { Tile }
 
 pub type Direction = back | forward
@@ -180,6 +180,12 @@ pub fn Desk.confirm(edit self) {
 
 // Puts its definition in place of the code tile at the cursor.
 pub fn Desk.spell_out(edit self) {
+  claim if (old self).tile() is :code(code) {
+    is_spliced(old @telegram, @telegram, old @cursor, 1, (old @telegram).entries[code.number].tiles)
+  } else {
+    identical(@telegram, old @telegram)
+  }
+
   :code(code) = @tile() else {
     @notice = "Only a code tile can be opened."
     return
@@ -196,6 +202,13 @@ pub fn Desk.code_to_strike(self) -> Size? {
 }
 
 pub fn Desk.strike(edit self) {
+  claim if (old self).code_to_strike() is some(number) {
+    is_struck(old @telegram, @telegram, number)
+      and price(@telegram) == price(old @telegram) + (old @telegram).worth(number)
+  } else {
+    identical(@telegram, old @telegram)
+  }
+
   number = @code_to_strike() else {
     @notice = "Go to a code tile or to its entry in the codebook, to strike it out."
     return
@@ -224,8 +237,27 @@ pub fn Desk.wipe(edit self) {
   @notice = "A clean form. Press u if you want your codes back."
 }
 
+// Whether Enter would make just the hint's move, or x would strike out just its code, for the
+// saving that the clerk stated. The claims on `confirm` and `strike` say what those keys then do.
+spec fn is_set_up_for(desk: Desk, hint: Hint) -> Bool {
+  match hint.advice {
+    :encode(move) => desk.mode is :choosing(choice)
+      and choice.run == move.run
+      and (every place: Place { choice.move().places.has(place) == move.places.has(place) })
+      and not choice.move().places.is_empty()
+      and move_saving(desk.telegram, choice.move()) == hint.saving
+    :strike(number) => desk.mode is :browsing
+      and desk.code_to_strike() == number
+      and desk.telegram.entries.has(number)
+      and -desk.telegram.worth(number) == hint.saving
+  }
+}
+
 // Sets the clerk's hint up, so that one more key takes it.
 pub fn Desk.ask_for_hint(edit self) {
+  claim identical(@telegram, old @telegram)
+  claim if clerk.hint(old @telegram) is some(given) { is_set_up_for(self, given) }
+
   hint = clerk.hint(@telegram) else {
     @notice = "The clerk shrugs. “No one step will save a penny now.”\nTo do better, undo a big code, and try its parts or a different cut."
     return
@@ -233,10 +265,8 @@ pub fn Desk.ask_for_hint(edit self) {
 
   match hint.advice {
     :encode(move) => {
-      var choice = Choice(move.run, @telegram.occurrences(move.run))
-      for place in move.places { choice.toggle(place) }
       @cursor = move.places[0]
-      @mode = :choosing(choice)
+      @mode = :choosing(Choice.of_move(move, @telegram.occurrences(move.run)))
       places = move.places.size.with_noun("place", "places")
       @notice = "The clerk taps the form. “Code this in {places}, and you'll save {hint.saving}d.”"
     }
