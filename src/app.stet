@@ -1,5 +1,5 @@
 // The state of a sitting. This module knows nothing about the screen.
-import ./desk { Desk }
+import ./desk { Action, Desk, Motion }
 import ./puzzle { Puzzle }
 
 pub table Rival | title: Str {
@@ -27,10 +27,11 @@ pub fn verdict(bill: Int, puzzle: Puzzle) -> Verdict {
 
 pub type Round {
   pub readonly puzzle: Frozen<Puzzle>,
-  pub desk: Desk,
+  pub readonly desk: Desk,
   // The lowest bill that the player has sent this message for.
   pub readonly best: Int? = none,
 }
+  claim @desk.telegram.original == @puzzle.plain.original
 
 fn Round.new(seed: u32, index: Size) -> Round {
   puzzle = Puzzle(seed, index)
@@ -44,13 +45,44 @@ pub type App {
   // Every round that's been opened is kept, so leaving one loses nothing.
   rounds: List<Round>,
   pub readonly current: Size = 0,
-  pub screen: Screen = :desk,
+  pub readonly screen: Screen = :desk,
   pub is_confirming_quit: Bool = false,
 } where current < rounds.size
+  // A codebook that's on show is the one behind that rival's price in this round.
+  claim if @screen is :book(rival, book) {
+    puzzle = @rounds[@current].puzzle
+    identical(book.telegram, if rival is :clerk { puzzle.clerks } else { puzzle.record })
+  }
+  // A round keeps its puzzle, and nothing happens to it while the player is at another.
+  claim every method {
+    every at, round in old @rounds {
+      at < @rounds.size
+        and identical(@rounds[at].puzzle, round.puzzle)
+        and (at == old @current or identical(@rounds[at], round))
+    }
+  }
 
 pub fn App.new(seed: u32) -> App { App { seed, rounds: [Round(seed, 0)] } }
 
-pub fn App.round(self) -> edit Round { @rounds[@current] }
+pub fn App.round(self) -> read Round { @rounds[@current] }
+
+// The player's desk, unless a rival's telegram is on show.
+pub fn App.desk_on_show(self) -> read Desk {
+  if @screen is :book(_, book) { book } else { @round().desk }
+}
+
+pub fn App.move_cursor(edit self, motion: Motion) {
+  if edit @screen is :book(_, book) { book.move_cursor(motion) } else { @act(:move_cursor(motion)) }
+}
+
+// Does something at the player's own desk.
+pub fn App.act(edit self, action: Action) { @rounds[@current].desk.apply(action) }
+
+pub fn App.clear_notice(edit self) { @rounds[@current].desk.notice.clear() }
+
+pub fn App.show_desk(edit self) { @screen = :desk }
+
+pub fn App.show_help(edit self) { @screen = :help }
 
 pub fn App.wins(self) -> Int { @rounds.count(round => round.is_won()) }
 
@@ -67,10 +99,11 @@ pub fn App.next_round(edit self) {
 
 pub fn App.previous_round(edit self) {
   if @current > 0 { @current -= 1 }
+  @screen = :desk
 }
 
 pub fn App.send(edit self) {
-  edit round = @round()
+  edit round = @rounds[@current]
   bill = round.desk.telegram.bill()
   round.best = min(bill, round.best else bill)
   @screen = :receipt
@@ -79,7 +112,7 @@ pub fn App.send(edit self) {
 // The postmistress's codebook gives the answer away, so she only shows it after a try.
 pub fn App.open_book(edit self, rival: Rival) {
   if rival is :postmistress and @round().best is none {
-    @round().desk.notice =
+    @rounds[@current].desk.notice =
       "The postmistress will show you her codebook once you've sent your own, with s."
     return
   }

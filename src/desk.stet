@@ -6,6 +6,24 @@ import ./tiles { Tile }
 
 pub type Direction = back | forward
 
+// A way to move the cursor.
+pub type Motion = step(Direction) | jump(Direction) | switch_section | move_to(Place)
+
+// Everything that the player can do at the desk.
+pub type Action =
+  | move_cursor(Motion)
+  | start_selection
+  | finish_selection
+  | toggle
+  | confirm
+  | cancel
+  | spell_out
+  | strike
+  | wipe
+  | undo
+  | redo
+  | ask_for_hint
+
 pub type Mode =
   | browsing
   | selecting(anchor: Size)  // The run reaches from this tile to the cursor, in the cursor's line.
@@ -32,11 +50,43 @@ pub type Desk {
   claim if @mode is :choosing(choice) {
     is_choice_in(@telegram, choice) and choice.candidates.has(@cursor)
   }
+  // A desk is only ever for one message, wherever undo and redo lead.
+  claim every snapshot in @past { snapshot.telegram.original == @telegram.original }
+  claim every snapshot in @future { snapshot.telegram.original == @telegram.original }
+  claim every method { @telegram.original == old @telegram.original }
 
 pub fn Desk.new(take telegram: Telegram) -> Desk {
   require not telegram.message.is_empty()  // The cursor has to be on a tile.
 
   Desk { telegram }
+}
+
+pub fn Desk.apply(edit self, action: Action) {
+  match action {
+    :move_cursor(motion) => @move_cursor(motion)
+    :start_selection => @start_selection()
+    :finish_selection => @finish_selection()
+    :toggle => @toggle()
+    :confirm => @confirm()
+    :cancel => @cancel()
+    :spell_out => @spell_out()
+    :strike => @strike()
+    :wipe => @wipe()
+    :undo => @undo()
+    :redo => @redo()
+    :ask_for_hint => @ask_for_hint()
+  }
+}
+
+pub fn Desk.move_cursor(edit self, motion: Motion) {
+  claim identical(@telegram, old @telegram)
+
+  match motion {
+    :step(direction) => @step(direction)
+    :jump(direction) => @jump(direction)
+    :switch_section => @switch_section()
+    :move_to(place) => @move_to(place)
+  }
 }
 
 pub fn Desk.tile(self) -> Tile { @telegram.tiles(@cursor.line)[@cursor.start] }
@@ -51,24 +101,24 @@ fn Desk.stops(self) -> List<Place> {
 }
 
 // Moves the cursor, unless it can't go there.
-pub fn Desk.move_to(edit self, place: Place) {
+fn Desk.move_to(edit self, place: Place) {
   if @stops().has(place) { @cursor = place }
 }
 
-pub fn Desk.step(edit self, direction: Direction) {
+fn Desk.step(edit self, direction: Direction) {
   stops = @stops()
   at = stops.find(@cursor) else panic("the cursor is on one of its stops")
   if stops.get(if direction is :back { at - 1 } else { at + 1 }) is some(place) { @cursor = place }
 }
 
 // Goes to the start or the end of the message, or of the definition that the cursor is in.
-pub fn Desk.jump(edit self, direction: Direction) {
+fn Desk.jump(edit self, direction: Direction) {
   stops = @stops().filter(place => place.line == @cursor.line)
   @cursor = if direction is :back { stops[0] } else { stops[stops.size - 1] }
 }
 
 // Goes from the message to the codebook, or back.
-pub fn Desk.switch_section(edit self) {
+fn Desk.switch_section(edit self) {
   line = if @cursor.line is :message { @telegram.lines().get(1) else return } else { :message }
   @move_to(Place { line, start: 0 })
 }
@@ -80,9 +130,9 @@ pub fn Desk.selection(self) -> (Place, List<Tile>)? {
   (Place { line: @cursor.line, start: first }, copy @telegram.tiles(@cursor.line)[first..last + 1])
 }
 
-pub fn Desk.start_selection(edit self) { @mode = :selecting(@cursor.start) }
+fn Desk.start_selection(edit self) { @mode = :selecting(@cursor.start) }
 
-pub fn Desk.cancel(edit self) { @mode = :browsing }
+fn Desk.cancel(edit self) { @mode = :browsing }
 
 // The selected occurrence and as many others as fit around it, or none if there's nothing to code.
 pub fn Desk.proposal(self) -> Choice? {
@@ -100,7 +150,7 @@ pub fn Desk.proposal(self) -> Choice? {
   choice
 }
 
-pub fn Desk.finish_selection(edit self) {
+fn Desk.finish_selection(edit self) {
   (place, run) = @selection() else return
   if @proposal() is some(choice) {
     @cursor = if choice.is_ticked(place) { place } else { choice.candidates[0] }
@@ -112,7 +162,7 @@ pub fn Desk.finish_selection(edit self) {
   }
 }
 
-pub fn Desk.toggle(edit self) {
+fn Desk.toggle(edit self) {
   if edit @mode is :choosing(choice) { choice.toggle(@cursor) }
 }
 
@@ -127,12 +177,14 @@ fn Desk.remember(edit self) {
 }
 
 fn Desk.restore(edit self, take snapshot: Snapshot) {
+  proved require snapshot.telegram.original == @telegram.original
+
   @cursor = snapshot.cursor
   @telegram = snapshot.telegram
   @mode = :browsing
 }
 
-pub fn Desk.undo(edit self) {
+fn Desk.undo(edit self) {
   earlier = @past.pop() else {
     @notice = "There's nothing to undo."
     return
@@ -142,7 +194,7 @@ pub fn Desk.undo(edit self) {
   @restore(earlier)
 }
 
-pub fn Desk.redo(edit self) {
+fn Desk.redo(edit self) {
   later = @future.pop() else {
     @notice = "There's nothing to redo."
     return
@@ -153,7 +205,7 @@ pub fn Desk.redo(edit self) {
 }
 
 // Replaces the ticked occurrences.
-pub fn Desk.confirm(edit self) {
+fn Desk.confirm(edit self) {
   // It's never refused, so the panic below can't happen.
   claim Telegram.encode never failed
   claim if (old @mode) is :choosing(choice) and not choice.move().places.is_empty() {
@@ -179,7 +231,7 @@ pub fn Desk.confirm(edit self) {
 }
 
 // Puts its definition in place of the code tile at the cursor.
-pub fn Desk.spell_out(edit self) {
+fn Desk.spell_out(edit self) {
   claim if (old self).tile() is :code(code) {
     is_spliced(old @telegram, @telegram, old @cursor, 1, (old @telegram).entries[code.number].tiles)
   } else {
@@ -201,7 +253,7 @@ pub fn Desk.code_to_strike(self) -> Size? {
   if @tile() is :code(code) { code.number } else { none }
 }
 
-pub fn Desk.strike(edit self) {
+fn Desk.strike(edit self) {
   claim if (old self).code_to_strike() is some(number) {
     is_struck(old @telegram, @telegram, number)
       and price(@telegram) == price(old @telegram) + (old @telegram).worth(number)
@@ -229,7 +281,9 @@ pub fn Desk.strike(edit self) {
 }
 
 // Strikes out every code.
-pub fn Desk.wipe(edit self) {
+fn Desk.wipe(edit self) {
+  claim @telegram.entries.is_empty()
+
   if @telegram.entries.is_empty() { return }
 
   @remember()
@@ -254,7 +308,7 @@ spec fn is_set_up_for(desk: Desk, hint: Hint) -> Bool {
 }
 
 // Sets the clerk's hint up, so that one more key takes it.
-pub fn Desk.ask_for_hint(edit self) {
+fn Desk.ask_for_hint(edit self) {
   claim identical(@telegram, old @telegram)
   claim if clerk.hint(old @telegram) is some(given) { is_set_up_for(self, given) }
 

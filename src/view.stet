@@ -3,7 +3,7 @@ import extra/term_ui as ui
 import extra/tui { Run, Style }
 import ./app { App }
 import ./board { muted }
-import ./desk { Desk, Direction }
+import ./desk { Direction }
 import ./help
 import ./layout
 import ./receipt
@@ -31,7 +31,7 @@ const browsing_keys: [(Str, Str)] = [
 pub fn show(edit app: App) {
   // A notice lasts until the next key.
   ui.intercept_keys(_ => {
-    app.round().desk.notice.clear()
+    app.clear_notice()
     false
   })
 
@@ -43,7 +43,7 @@ pub fn show(edit app: App) {
     :help => help_screen(edit app)
   }
 
-  if ui.is_pressed(:char('?')) { app.screen = :help }
+  if ui.is_pressed(:char('?')) { app.show_help() }
   if ui.is_pressed(:char('q')) {
     if app.has_unfinished_work() { app.is_confirming_quit = true } else { ui.quit() }
   }
@@ -62,39 +62,42 @@ fn quit_dialog(edit app: App) {
 
 fn help_screen(edit app: App) {
   help.show()
-  if ui.is_pressed(:escape) or ui.is_pressed(:char('?')) { app.screen = :desk }
+  if ui.is_pressed(:escape) or ui.is_pressed(:char('?')) { app.show_desk() }
   legend([("Esc", "back to the telegram")])
 }
 
 fn desk_screen(edit app: App) {
-  tile_board(edit app.round().desk)
+  tile_board(edit app)
   match app.round().desk.mode {
     :browsing => browsing(edit app)
-    :selecting(_) => selecting(edit app.round().desk)
-    :choosing(_) => choosing(edit app.round().desk)
+    :selecting(_) => selecting(edit app)
+    :choosing(_) => choosing(edit app)
   }
 }
 
 fn book_screen(edit app: App) {
-  if edit app.screen is :book(rival, book) {
+  if app.screen is :book(rival, book) {
     banner = "The {rival.title}'s telegram, at {book.telegram.bill()}d"
     ui.label(
       banner,
       style: Style { color: :numbered(231), background: :numbered(25), bold: true },
       align: :center,
     )
-    tile_board(edit book)
-    footer(status.meaning(book), [("←↑↓→", "look around"), ("Esc", "back to your own")])
+    tile_board(edit app)
+    footer(status.meaning(app.desk_on_show()), [
+      ("←↑↓→", "look around"),
+      ("Esc", "back to your own"),
+    ])
   }
 
   if ui.is_pressed(:escape) or ui.is_pressed(:char('c')) or ui.is_pressed(:char('p')) {
-    app.screen = :desk
+    app.show_desk()
   }
 }
 
 fn receipt_screen(edit app: App) {
   receipt.show(app.round().desk.telegram, app.round().puzzle.value)
-  if ui.is_pressed(:escape) { app.screen = :desk }
+  if ui.is_pressed(:escape) { app.show_desk() }
   if ui.is_pressed(:enter) or ui.is_pressed(:char('n')) { app.next_round() }
   book_keys(edit app)
   legend([
@@ -117,32 +120,31 @@ fn browsing(edit app: App) {
   if ui.is_pressed(:char('n')) { app.next_round() }
   if ui.is_pressed(:char('b')) { app.previous_round() }
 
-  edit desk = app.round().desk
-  if ui.is_pressed(:char(' ')) or ui.is_pressed(:enter) { desk.start_selection() }
-  if ui.is_pressed(:char('h')) { desk.ask_for_hint() }
-  if ui.is_pressed(:char('o')) { desk.spell_out() }
-  if ui.is_pressed(:char('x')) { desk.strike() }
-  if ui.is_pressed(:char('w')) { desk.wipe() }
-  if ui.is_pressed(:char('u')) { desk.undo() }
-  if ui.is_pressed(:char('r')) { desk.redo() }
-  footer(status.of(desk), browsing_keys)
+  if ui.is_pressed(:char(' ')) or ui.is_pressed(:enter) { app.act(:start_selection) }
+  if ui.is_pressed(:char('h')) { app.act(:ask_for_hint) }
+  if ui.is_pressed(:char('o')) { app.act(:spell_out) }
+  if ui.is_pressed(:char('x')) { app.act(:strike) }
+  if ui.is_pressed(:char('w')) { app.act(:wipe) }
+  if ui.is_pressed(:char('u')) { app.act(:undo) }
+  if ui.is_pressed(:char('r')) { app.act(:redo) }
+  footer(status.of(app.round().desk), browsing_keys)
 }
 
-fn selecting(edit desk: Desk) {
-  if ui.is_pressed(:char(' ')) or ui.is_pressed(:enter) { desk.finish_selection() }
-  if ui.is_pressed(:escape) { desk.cancel() }
-  footer(status.of(desk), [
+fn selecting(edit app: App) {
+  if ui.is_pressed(:char(' ')) or ui.is_pressed(:enter) { app.act(:finish_selection) }
+  if ui.is_pressed(:escape) { app.act(:cancel) }
+  footer(status.of(app.round().desk), [
     ("←↑↓→", "stretch the run"),
     ("Space", "end it here"),
     ("Esc", "cancel"),
   ])
 }
 
-fn choosing(edit desk: Desk) {
-  if ui.is_pressed(:char(' ')) { desk.toggle() }
-  if ui.is_pressed(:enter) { desk.confirm() }
-  if ui.is_pressed(:escape) { desk.cancel() }
-  footer(status.of(desk), [
+fn choosing(edit app: App) {
+  if ui.is_pressed(:char(' ')) { app.act(:toggle) }
+  if ui.is_pressed(:enter) { app.act(:confirm) }
+  if ui.is_pressed(:escape) { app.act(:cancel) }
+  footer(status.of(app.round().desk), [
     ("←→", "next place"),
     ("Space", "tick or untick"),
     ("Enter", "replace the [ticked] ones"),
@@ -202,22 +204,25 @@ fn legend(keys: [(Str, Str)]) {
   ui.column(height: :fixed(2), padding: (1, 0), () => ui.styled_text(runs))
 }
 
-fn tile_board(edit desk: Desk) {
+fn tile_board(edit app: App) {
   ui.with_size((columns, rows) => {
-    if ui.is_pressed(:left) { desk.step(:back) }
-    if ui.is_pressed(:right) { desk.step(:forward) }
-    if ui.is_pressed(:up) { change_row(edit desk, :back, columns, rows) }
-    if ui.is_pressed(:down) { change_row(edit desk, :forward, columns, rows) }
-    if ui.is_pressed(:home) { desk.jump(:back) }
-    if ui.is_pressed(:end) { desk.jump(:forward) }
-    if ui.is_pressed(:tab) { desk.switch_section() }
-    ui.canvas((edit frame) => board.draw(edit frame, desk))
+    if ui.is_pressed(:left) { app.move_cursor(:step(:back)) }
+    if ui.is_pressed(:right) { app.move_cursor(:step(:forward)) }
+    if ui.is_pressed(:up) { change_row(edit app, :back, columns, rows) }
+    if ui.is_pressed(:down) { change_row(edit app, :forward, columns, rows) }
+    if ui.is_pressed(:home) { app.move_cursor(:jump(:back)) }
+    if ui.is_pressed(:end) { app.move_cursor(:jump(:forward)) }
+    if ui.is_pressed(:tab) { app.move_cursor(:switch_section) }
+    ui.canvas((edit frame) => board.draw(edit frame, app.desk_on_show()))
   })
 }
 
-fn change_row(edit desk: Desk, direction: Direction, columns: Size, rows: Size) {
-  if desk.mode is :choosing(_) { return desk.step(direction) }
+fn change_row(edit app: App, direction: Direction, columns: Size, rows: Size) {
+  desk = app.desk_on_show()
+  if desk.mode is :choosing(_) { return app.move_cursor(:step(direction)) }
 
   laid = layout.rows(desk.telegram, columns, rows)
-  if layout.neighbor(laid, desk.cursor, direction) is some(place) { desk.move_to(place) }
+  if layout.neighbor(laid, desk.cursor, direction) is some(place) {
+    app.move_cursor(:move_to(place))
+  }
 }

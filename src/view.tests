@@ -323,9 +323,8 @@ test "no keys on any screen can change the message or lose the cursor" (
     expect round.desk.telegram.places().has(round.desk.cursor)
   }
 
-  edit last = game.app.round()
-  for _ in 0..2 * presses.size { last.desk.undo() }
-  expect last.desk.telegram == last.puzzle.plain
+  for _ in 0..2 * presses.size { game.app.act(:undo) }
+  expect game.app.round().desk.telegram == game.app.round().puzzle.plain
 }
 
 // What the player has done with one message, as the test expects it to be.
