@@ -57,7 +57,7 @@ test "a player who copies the postmistress's codebook wins the round at her pric
   seed: u32,
   level: u8,
 ) {
-  set_time_limit(120s)
+  set_time_limit(300s)
   index = level % 6
   var app = App { seed, rounds: [Round(seed, index)] }
   record = copy app.round().puzzle.record

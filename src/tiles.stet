@@ -21,6 +21,12 @@ pub fn code_word(number: Size) -> Text {
 
 expect code_word(0) == "ACORN" and code_word(25) == "ZINC" and code_word(26) == "ACORN2"
 
+test "no code word can be mistaken for another, or for one of the aunt's words" {
+  // All of her words but STOP are in lower case.
+  words = Set.of(List.filled_by(200, number => code_word(number)))
+  expect words.size == 200 and words.all(word => word != "STOP" and word != word.lower_ascii())
+}
+
 // What's printed on the tile.
 pub fn Tile.label(self) -> Text {
   match self {

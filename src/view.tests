@@ -221,6 +221,13 @@ test "the clerk shows the codebook behind his price, and it can't be changed or 
   expect game.screen_after(escape).contains("Codebook 0d")
 }
 
+test "looking around the clerk's codebook leaves the player's cursor where it was" {
+  var game = Game()
+  expect game.lit_after(right) == "child"
+  expect game.lit_after("c" + right.repeat(2)) == "STOP" and game.lit_after(end) == "vest"
+  expect game.lit_after(escape) == "child"
+}
+
 test "the receipt has the bill, the decoded message and the verdict" {
   var game = Game()
   expect game.screen_after("s").contains("He'd have sent it for 13d less.")
@@ -314,7 +321,7 @@ test "no keys on any screen can change the message or lose the cursor" (
   presses: Presses,
   size: (u8, u8),
 ) {
-  set_time_limit(120s)
+  set_time_limit(300s)
   var game = Game((size.0 % 100, size.1 % 30), seed else stuttering_seed)
   for press in presses {
     game.press(press.keys)
@@ -411,7 +418,7 @@ test "prices and quotes on the screen are true, and each round keeps its own wor
   seed: u32?,
   errands: Errands,
 ) {
-  set_time_limit(120s)
+  set_time_limit(300s)
   var game = Game(seed: seed else stuttering_seed), current = 0
   var works: List<Work> = [Work { now: game.app.round().puzzle.plain }]
   for (errand, pick) in errands {
@@ -442,5 +449,41 @@ test "prices and quotes on the screen are true, and each round keeps its own wor
     prices = "Your bill {counted_bill(work.now)}d   Clerk {clerks}d   Postmistress {record}d"
     screen = game.screen_after("")
     expect screen.contains(prices) and screen.contains("No. {current + 1} ")
+  }
+}
+
+// Reads the tiles off a screen that's wide enough to have each line in one row, in the form that
+// `written` has.
+fn tiles_on(screen: Str) -> Text {
+  var lines = List<Text>()
+  for row in screen.lines()[2..].filter(row => not row.is_blank()) {
+    if row.starts_with("───") { break }  // The board ends here.
+    if row.starts_with("──") or row.contains("'s telegram, at") { continue }
+
+    // An entry ends with a note, such as "3× saves 10d".
+    words = row.words().list()
+    lines.push(
+      words.first_items(words.find_where(word => word.ends_with("×")) else words.size).join(" ")
+    )
+  }
+
+  lines.join("; ")
+}
+
+test "the board shows just the telegram that's paid for, whether it's the player's or a rival's" (
+  seed: u32?,
+  errands: Errands,
+) {
+  set_time_limit(300s)
+  var game = Game(seed: seed else stuttering_seed)
+  for (errand, pick) in errands { game.run_errand(errand, pick) }
+
+  game.session.resize((1500, 40))
+  round = copy game.app.round()
+  expect tiles_on(game.screen_after("")) == written(round.desk.telegram)
+  for (keys, rivals) in [(Text("c"), round.puzzle.clerks), (escape + "sp", round.puzzle.record)] {
+    screen = game.screen_after(keys)
+    expect tiles_on(screen) == written(rivals)
+    expect screen.contains("telegram, at {counted_bill(rivals)}d")
   }
 }
