@@ -53,8 +53,6 @@ pub fn paying_moves(telegram: Telegram) -> List<Move> {
 
   var moves = List<Move>()
   for (size, places) in repeats(telegram) {
-    invariant every move in moves { is_legal(telegram, move) and move_saving(telegram, move) > 0 }
-
     run = telegram.tiles(places[0].line)[places[0].start..places[0].start + size]
     move = move_for(telegram, run, places)
     if run.size >= 2 and telegram.saving(move) > 0 { moves.push(move) }

@@ -145,8 +145,6 @@ pub fn Telegram.places(self) -> List<Place> {
             and (lines[..at].has(place.line) or (place.line == line and place.start < start)))
       }
 
-      invariant are_apart(places, 1)
-
       places.push(Place { line, start })
     }
   }

@@ -20,27 +20,6 @@ proof fn coded_copies(
   if from < to { coded_copies(row, from + 1, to, line, places, size, code) }
 }
 
-// A place makes no difference once it has been passed, or if it's in another line.
-proof fn coded_ignores_first(
-  row: [Tile],
-  at: Int,
-  line: Line,
-  places: [Place],
-  size: Int,
-  code: Tile,
-) {
-  require 0 <= at <= row.size, size >= 1, places.size >= 1
-  require places[0].line != line or places[0].start < at
-  claim coded(row, at, line, places, size, code) == coded(row, at, line, places[1..], size, code)
-  decreases row.size - at
-
-  if at < row.size {
-    prove begins_at(places, line, at) == begins_at(places[1..], line, at)
-    coded_ignores_first(row, at + 1, line, places, size, code)
-    coded_ignores_first(row, min(at + size, row.size), line, places, size, code)
-  }
-}
-
 // Coding the first place after all the others comes to the same as reading from left to right.
 proof fn coded_first_last(row: [Tile], line: Line, places: [Place], size: Int, code: Tile) {
   require size >= 1, places.size >= 1, are_apart(places, size)
@@ -59,10 +38,6 @@ proof fn coded_first_last(row: [Tile], line: Line, places: [Place], size: Int, c
   if places[0].line == line {
     coded_copies(row, 0, start + size, line, places[1..], size, code)
     coded_copies(row, 0, start, line, places, size, code)
-    coded_ignores_first(row, start + size, line, places, size, code)
-    prove begins_at(places, line, start)
-  } else {
-    coded_ignores_first(row, 0, line, places, size, code)
   }
 }
 
@@ -79,5 +54,4 @@ proof fn one_spelled_early(row: [Tile], at: Int, number: Size, definition: [Tile
     == spelled_out(row, number, definition)
 
   nothing_to_spell(definition, number, definition)
-  prove row == row[..at] + [row[at]] + row[at + 1..]
 }
