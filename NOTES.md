@@ -12,6 +12,7 @@
 4. The clerk's price is the bill for a codebook that he can show me, for the same message.
 5. A hint never counts overlapping occurrences as separate savings.
 6. Every message that I'm given can be sent for less than the clerk's price.
+7. A code replaces just the places that I ticked, and striking one out leaves my other codes in the book.
 
 ## Other rules
 - STOP is a word like any other. It costs a penny, and can be part of a code.
@@ -19,6 +20,7 @@
 - Selecting a run that's the same as a definition reuses that code, with nothing more to pay.
 - A move that wastes money is allowed, and a code that's no longer used is paid for until it's struck out.
 - The selected occurrence starts ticked, with as many others as fit from left to right. Ticking one unticks those that it overlaps.
+- A hint is the largest saving from making, reusing or striking out one code. Undoing or wiping may save more.
 - Hints are free. The clerk's codebook is always on show, and the postmistress's once that message has been sent.
 - A round is won by sending for less than the clerk's price, and a tie isn't a win. It can be sent again, and the lowest bill counts.
 - Messages grow from four sentences to ten over the first six rounds, and the rounds never end. Any round can be skipped or gone back to.

@@ -20,18 +20,29 @@ Every tile costs a penny (1d). An entry in the codebook costs 1d for its code wo
 
 ## What's proved
 
+These are about the game's state. What's drawn from it, and which key does what, are only tested.
+
 - After any changes, looking the code tiles up in the codebook gives back the original message, word for word.
-- No code contains itself, directly or through other codes.
+- The telegram on your desk is always for its round's message, through undo, redo, wipe and changes of round. A round keeps its puzzle, and nothing happens to it while you're at another.
+- No code contains itself, directly or through other codes. A definition only contains codes that are above it in the codebook.
 - The bill is a penny for each tile and each code word that's defined. Making, reusing or striking out a code changes it by exactly the amount that's worked out for the quote.
 - A replacement whose places overlap is refused, and one that's refused changes nothing.
-- The places in a hint never overlap. A hint can always be followed, and takes exactly its stated saving, at least a penny, off the bill.
-- The clerk's and the postmistress's codebooks are for the same message as yours, and hers is cheaper. That last part holds because it's checked for every puzzle, and a message that fails is thrown away.
+- Whenever you're choosing places, every occurrence of the run is offered, and those that are ticked never overlap. Ticking one unticks just those that it overlaps.
+- If any places are ticked, confirming them is never refused. It replaces just those, and leaves every other tile and code as it was.
+- Opening a code tile changes only that tile. Striking a code out spells it out everywhere, and leaves the other codes in the book.
+- The places in a hint never overlap. Asking for one ticks just its places, or goes to the code that it says to strike out. Confirming or striking then takes exactly its stated saving, at least a penny, off the bill.
+- The clerk's and the postmistress's codebooks are for the same message as yours. The one that you open is that rival's for this round, and can't be changed.
+- Hers is cheaper than his. That holds because it's checked for every puzzle, and a message that fails is thrown away.
+
+The proofs are about steps that finish, and don't rule out a crash.
 
 ## What's only tested
 
-- That every occurrence of a run is found and offered.
-- That a hint is the largest single saving, and is given whenever there is one. That's compared with trying every run.
+- That a hint is the largest saving to be had by making, reusing or striking out one code, and is given whenever there is one. That's compared with trying every run, after the clerk's moves and after random wasteful ones.
+- That you can reach the postmistress's price by selecting and ticking. A test copies her codebook at the desk, on random puzzles of every level.
 - That a suitable message is found. It usually takes under a fifth of a second.
-- The screen and the keys, including that the prices and quotes on it are those above, undo, and the order in which the codebook is listed.
+- That a selection leads to a choice of places and which of them start out ticked, that undo and redo go to the right step, and when a round counts as won.
+- That the cursor stays on a tile. That's also checked at run time, where the tile is read.
+- The screen and the keys, including that the tiles, prices and quotes on the screen are those above. Random games check that on any seed, and across rounds.
 
 Nothing says that the postmistress's price is the lowest possible, so you may beat her too.
