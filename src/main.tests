@@ -2,6 +2,7 @@
 import sockets { FakeSignals }
 import system { FakeEnv, FakeLog, FakeStdin, FakeStdout }
 import unix { FakeTerminal }
+import extra/tui
 
 with Env = FakeEnv.new(),
   Log = FakeLog.new(),
@@ -41,6 +42,25 @@ test "--seed chooses the messages" {
   Env.arguments = ["--seed", "1"]
   Stdin.after(1s, "q")
   expect main() == 0 and Stdout.out.contains("trombone") and Stdout.out.contains("58d")
+}
+
+// The last screen that the program drew, before it gave the terminal back.
+fn last_screen() -> Text {
+  (drawn, _) = Stdout.out.cut_bytes("\x1b[?1049l")
+  var pane = tui.Pane.new(80, 24, 0)
+  _ = pane.push(drawn)
+  pane.frame(0).text()
+}
+
+test "Esc cancels a move even if the next key comes right behind it" {
+  run_as_written()
+  Env.arguments = ["--seed", "1"]
+  Stdin.after(1s, "h")
+  Stdin.after(2s, "\x1b" + "\x1b[C")  // Esc, and the right arrow.
+  Stdin.after(3s, "\r")
+  Stdin.after(4s, "\x03")
+  expect main() == 130
+  expect last_screen().contains("Your bill 58d") and last_screen().contains("Stretch the run")
 }
 
 test "a seed that's out of range is refused" {
