@@ -63,6 +63,45 @@ test "Esc cancels a move even if the next key comes right behind it" {
   expect last_screen().contains("Your bill 58d") and last_screen().contains("Stretch the run")
 }
 
+// Every key that the game has, but for Esc and those that quit.
+const other_keys: [Str] = [
+  "\x1b[A", "\x1b[B", "\x1b[C", "\x1b[D", "\x1b[H", "\x1b[F", "\t", "\r", " ", "h", "o", "x", "u",
+  "r", "w", "s", "n", "b", "c", "p", "?",
+]
+
+// Esc is drawn often, since its byte also begins other keys.
+type Key = escape | other(u8)
+
+// The wait before a key.
+table Pause | time: Duration {
+  together  | 0ms
+  brief     | 20ms
+  long      | 1s
+}
+
+type Keystrokes = List<(Pause, Key)> where it.size <= 8
+
+test "each key counts just once, however closely the keys follow each other" (strokes: Keystrokes) {
+  run_as_written()
+  set_time_limit(120s)
+  Env.arguments = ["--seed", "1"]
+
+  // The same game is played beside the program, with one whole key at a time.
+  var app = App(1), session = ui.Session.new((80, 24)), time = 1s
+  for (pause, key) in strokes {
+    typed = if key is :other(pick) { other_keys[pick % other_keys.size] } else { "\x1b" }
+    time += pause.time
+    Stdin.after(time, typed)
+    session.send_keys(typed)
+    _ = session.render((edit provider) => with ui.View = edit provider { view.show(edit app) })
+  }
+
+  Stdin.after(time + 1s, "\x03")
+  expect main() == 130
+  expected = session.render((edit provider) => with ui.View = edit provider { view.show(edit app) })
+  expect last_screen() == expected.text()
+}
+
 test "a seed that's out of range is refused" {
   Env.arguments = ["--seed", each("-1", "4294967296", "x")]
   expect main() == 2
