@@ -24,4 +24,5 @@
 - Hints are free. The clerk's codebook is always on show, and the postmistress's once that message has been sent.
 - A round is won by sending for less than the clerk's price, and a tie isn't a win. It can be sent again, and the lowest bill counts.
 - Messages grow from four sentences to ten over the first six rounds, and the rounds never end. Any round can be skipped or gone back to.
+- Every key counts, however soon it follows Esc. So Alt with a letter is Esc and then that letter.
 - Nothing is saved. Quitting with q asks first if a round that isn't won has codes in it.
