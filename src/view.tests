@@ -1,4 +1,5 @@
 // A Session runs the view with no terminal.
+import sim
 import ./helpers { written }
 import ./telegram { Telegram }
 
@@ -486,4 +487,23 @@ test "the board shows just the telegram that's paid for, whether it's the player
     expect tiles_on(screen) == written(rivals)
     expect screen.contains("telegram, at {counted_bill(rivals)}d")
   }
+}
+
+// ui.run copies the whole app for every key, so this is what a key costs before it does anything.
+fn Game.bytes_to_copy(self) -> Int {
+  var kept: App? = none
+  bytes = sim.bytes_allocated(() => kept = copy @app)
+  expect kept is not none
+  bytes
+}
+
+// Room for a pointer and a notice, but not for a message, which takes thousands of bytes.
+const bytes_for_a_step = 100
+
+test "a long undo history doesn't slow every key down" {
+  var game = Game()
+  at_first = game.bytes_to_copy()
+  game.press(" {right} \rw".repeat(25))
+  expect game.bytes_to_copy() <= at_first + 50 * bytes_for_a_step
+  expect game.bill_after("u".repeat(49)) == 60 and game.bill_after("u") == 58
 }
