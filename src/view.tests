@@ -507,3 +507,23 @@ test "a long undo history doesn't slow every key down" {
   expect game.bytes_to_copy() <= at_first + 50 * bytes_for_a_step
   expect game.bill_after("u".repeat(49)) == 60 and game.bill_after("u") == 58
 }
+
+test "whatever is played in any round, a step adds next to nothing to what each key copies" (
+  errands: Errands,
+) {
+  set_time_limit(300s)
+
+  // Each form is wiped before it's left, so the two games differ only in what they remember.
+  var played = Game(), idle = Game()
+  for (errand, pick) in errands {
+    if errand is :next | :back {
+      played.press("w")
+      idle.run_errand(errand, pick)
+    }
+
+    played.run_errand(errand, pick)
+  }
+
+  played.press("w")
+  expect played.bytes_to_copy() <= idle.bytes_to_copy() + (errands.size + 1) * bytes_for_a_step
+}
