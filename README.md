@@ -44,5 +44,6 @@ The proofs are about steps that finish, and don't rule out a crash.
 - That a selection leads to a choice of places and which of them start out ticked, that undo and redo go to the right step, and when a round counts as won.
 - That the cursor stays on a tile. That's also checked at run time, where the tile is read.
 - The screen and the keys, including that the tiles, prices and quotes on the screen are those above. Random games check that on any seed, and across rounds.
+- That keys stay quick in a long sitting. Tests limit how much each step adds to what's copied for every key.
 
 Nothing says that the postmistress's price is the lowest possible, so you may beat her too.

@@ -44,8 +44,9 @@ pub type Desk {
   pub readonly mode: Mode = :browsing,
   // What the last key did, or why it did nothing.
   pub notice: Text = "",
-  past: List<Snapshot> = [],
-  future: List<Snapshot> = [],
+  // The whole app is copied for every key, so the copies share these.
+  past: List<Frozen<Snapshot>> = [],
+  future: List<Frozen<Snapshot>> = [],
 }
   claim if @mode is :choosing(choice) {
     is_choice_in(@telegram, choice) and choice.candidates.has(@cursor)
@@ -166,7 +167,9 @@ fn Desk.toggle(edit self) {
   if edit @mode is :choosing(choice) { choice.toggle(@cursor) }
 }
 
-fn Desk.snapshot(self) -> Snapshot { Snapshot { telegram: @telegram, cursor: @cursor } }
+fn Desk.snapshot(self) -> Frozen<Snapshot> {
+  Frozen.of(Snapshot { telegram: @telegram, cursor: @cursor })
+}
 
 // Comes before each change to the telegram, so that it can be undone. It also drops any selection
 // or choice, whose places the change would move.
@@ -176,7 +179,7 @@ fn Desk.remember(edit self) {
   @mode = :browsing
 }
 
-fn Desk.restore(edit self, take snapshot: Snapshot) {
+fn Desk.restore(edit self, snapshot: Frozen<Snapshot>) {
   proved require snapshot.telegram.original == @telegram.original
 
   @cursor = snapshot.cursor
