@@ -164,6 +164,16 @@ pub fn Telegram.occurrences(self, run: [Tile]) -> List<Place> {
   @places().filter(place => @is_occurrence(run, place))
 }
 
+// No stretch of tiles is overlooked, wherever in its line it lies, unless it's a whole definition.
+// The other claims go by `is_occurrence`, so they wouldn't notice if that missed some.
+pub proof fn no_occurrence_is_missed(telegram: Telegram, line: Line, start: Size, end: Size) {
+  claim if telegram.has(line) and start < end <= telegram.tiles(line).size {
+    is_whole_definition = line is :entry(_) and start == 0 and end == telegram.tiles(line).size
+    telegram.occurrences(telegram.tiles(line)[start..end]).has(Place { line, start })
+      == not is_whole_definition
+  }
+}
+
 // Whether a run of this size at `first` is out of the way before one at `second` begins.
 pub fn is_clear_of(first: Place, second: Place, size: Size) -> Bool {
   first.line != second.line or first.start + size <= second.start
