@@ -28,6 +28,7 @@ These are about the game's state. What's drawn from it, and which key does what,
 - The bill is a penny for each tile and each code word that's defined. Making, reusing or striking out a code changes it by exactly the amount that's worked out for the quote.
 - A replacement whose places overlap is refused, and one that's refused changes nothing.
 - Whenever you're choosing places, every occurrence of the run is offered, and those that are ticked never overlap. Ticking one unticks just those that it overlaps.
+- Moving, selecting, ticking, canceling and asking for a hint never change your telegram.
 - If any places are ticked, confirming them is never refused. It replaces just those, and leaves every other tile and code as it was.
 - Opening a code tile changes only that tile. Striking a code out spells it out everywhere, and leaves the other codes in the book.
 - The places in a hint never overlap. Asking for one ticks just its places, or goes to the code that it says to strike out. Confirming or striking then takes exactly its stated saving, at least a penny, off the bill.

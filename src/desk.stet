@@ -1,5 +1,5 @@
 // The player's work on one telegram. This module knows nothing about the screen.
-import ./choice { Choice }
+import ./choice { Choice, share_a_tile }
 import ./clerk { Hint }
 import ./telegram { Move, Place, Telegram, is_encoded, is_spliced, is_struck, move_saving, price }
 import ./tiles { Tile }
@@ -63,6 +63,11 @@ pub fn Desk.new(take telegram: Telegram) -> Desk {
 }
 
 pub fn Desk.apply(edit self, action: Action) {
+  // Looking around, choosing, canceling and asking for a hint never cost the player anything.
+  claim if action is not (:confirm | :spell_out | :strike | :wipe | :undo | :redo) {
+    identical(@telegram, old @telegram)
+  }
+
   match action {
     :move_cursor(motion) => @move_cursor(motion)
     :start_selection => @start_selection()
@@ -163,7 +168,22 @@ fn Desk.finish_selection(edit self) {
   }
 }
 
+// Ticks or unticks the place at the cursor.
 fn Desk.toggle(edit self) {
+  claim if (old @mode) is :choosing(before) {
+    @mode is :choosing(after)
+      and after.run == before.run
+      and after.is_ticked(@cursor) != before.is_ticked(@cursor)
+      and every other: Place {
+        if other != @cursor {
+          after.is_ticked(other)
+            == (before.is_ticked(other) and not share_a_tile(other, @cursor, before.run.size))
+        }
+      }
+  }
+
+  claim @cursor == old @cursor
+
   if edit @mode is :choosing(choice) { choice.toggle(@cursor) }
 }
 
