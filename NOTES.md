@@ -4,6 +4,9 @@
 - **What does a definition cost?** The spec only says that it's paid for. Here it's a penny for each tile in it, and a penny for the code word that it defines.
 - **What is an "earlier" code?** Here it's one that stands higher in the codebook, whenever it was made. So a new code may replace a run inside an old definition. The codebook is listed shortest phrase first, which puts every code above those that contain it.
 - **Can the clerk always be beaten?** The spec doesn't promise it. Here he can, since a challenge that can't be met is no fun.
+- **Should a win count after seeing the answer?** Here it does. Sending any telegram, even the plain one, opens the postmistress's codebook, and copying that wins the round.
+- **When should quitting ask first?** Here only q asks, and only for codes in a round that isn't won. Ctrl-C doesn't ask, and nor does q after a wipe that could be undone, or over a better codebook for a round that's won.
+- **May two codes have the same definition?** Here they may, since striking out or opening an inner code can make them alike. Both are paid for, and only one is offered for reuse. Merging them takes two steps, so the clerk may not hint at it.
 
 ## Rules that must always hold
 1. Expanding my code tiles gives back my aunt's message, word for word.

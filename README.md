@@ -14,7 +14,7 @@ Every tile costs a penny (1d). An entry in the codebook costs 1d for its code wo
 
 1. Move with the arrows, press **Space** on the first tile of a phrase, and **Space** again on its last.
 2. Its occurrences are marked. Go through them with the arrows, tick or untick them with **Space**, and press **Enter** to replace the ticked ones.
-3. Press **s** to send the telegram, and **Enter** for the next, which is longer.
+3. Press **s** to send the telegram, and **Enter** for the next. The first six tend to get longer.
 
 **h** asks the clerk for a hint, **c** shows his codebook, **u** undoes, **x** strikes a code out and **q** quits. The clerk always grabs the biggest saving first, so his hints from the start only get you a tie. The postmistress looks ahead, and has a lower price for every message. With `--seed 1`, he pays 45d for the first message. Coding "the new curate has tried to sell", "yet again STOP" and "the prize marrow" brings it to 44d.
 
@@ -27,7 +27,7 @@ These are about the game's state. What's drawn from it, and which key does what,
 - No code contains itself, directly or through other codes. A definition only contains codes that are above it in the codebook.
 - The bill is a penny for each tile and each code word that's defined. Making, reusing or striking out a code changes it by exactly the amount that's worked out for the quote.
 - A replacement whose places overlap is refused, and one that's refused changes nothing.
-- Whenever you're choosing places, every occurrence of the run is offered, and those that are ticked never overlap. Ticking one unticks just those that it overlaps.
+- Whenever you're choosing places, every occurrence of the run is offered, unless it's a whole definition, and those that are ticked never overlap. Ticking one unticks just those that it overlaps.
 - Moving, selecting, ticking, canceling and asking for a hint never change your telegram.
 - If any places are ticked, confirming them is never refused. It replaces just those, and leaves every other tile and code as it was.
 - Opening a code tile changes only that tile. Striking a code out spells it out everywhere, and leaves the other codes in the book.
@@ -41,10 +41,10 @@ The proofs are about steps that finish, and don't rule out a crash.
 
 - That a hint is the largest saving to be had by making, reusing or striking out one code, and is given whenever there is one. That's compared with trying every run, after the clerk's moves and after random wasteful ones.
 - That you can reach the postmistress's price by selecting and ticking. A test copies her codebook at the desk, on random puzzles of every level.
-- That a suitable message is found. It usually takes under a fifth of a second.
+- That a suitable message is found. It usually takes under a fifth of a second, but a long one can take about a second.
 - That a selection leads to a choice of places and which of them start out ticked, that undo and redo go to the right step, and when a round counts as won.
 - That the cursor stays on a tile. That's also checked at run time, where the tile is read.
-- The screen and the keys, including that the tiles, prices and quotes on the screen are those above. Random games check that on any seed, and across rounds.
+- The screen and the keys, including that the tiles, prices and quotes on the screen are those above. Random games check that on any seed, and across rounds, and that no key is lost in quick typing.
 - That keys stay quick in a long sitting. Tests limit how much each step adds to what's copied for every key.
 
 Nothing says that the postmistress's price is the lowest possible, so you may beat her too.
