@@ -1,12 +1,8 @@
 # Notes
 
 ## Open questions about the spec
-- **What does a definition cost?** The spec only says that it's paid for. Here it's a penny for each tile in it, and a penny for the code word that it defines.
-- **What is an "earlier" code?** Here it's one that stands higher in the codebook, whenever it was made. So a new code may replace a run inside an old definition. The codebook is listed shortest phrase first, which puts every code above those that contain it.
-- **Can the clerk always be beaten?** The spec doesn't promise it. Here he can, since a challenge that can't be met is no fun.
-- **Should a win count after seeing the answer?** Here it does. Sending any telegram, even the plain one, opens the postmistress's codebook, and copying that wins the round.
-- **When should quitting ask first?** Here only q asks, and only for codes in a round that isn't won. Ctrl-C doesn't ask, and nor does q after a wipe that could be undone, or over a better codebook for a round that's won.
-- **May two codes have the same definition?** Here they may, since striking out or opening an inner code can make them alike. Both are paid for, and only one is offered for reuse. Merging them takes two steps, so the clerk may not hint at it.
+- **Do c and p lead back to the receipt, as Esc does?** All three close a codebook, and only Esc was asked for. Here they all go back to where it was opened.
+- **Does beating the postmistress with her help count as a win with help?** Here it does. It earns four stars, and the receipt still says that she helped.
 
 ## Rules that must always hold
 1. Expanding my code tiles gives back my aunt's message, word for word.
@@ -16,16 +12,47 @@
 5. A hint never counts overlapping occurrences as separate savings.
 6. Every message that I'm given can be sent for less than the clerk's price.
 7. A code replaces just the places that I ticked, and striking one out leaves my other codes in the book.
+8. From any codebook, taking the postmistress's steps brings my bill to her price or less, in no more steps than she first said.
+9. Each of her steps changes my bill by just what she said.
+10. Within a sitting, nothing makes a helped bill count as unaided.
 
 ## Other rules
+### Codes
 - STOP is a word like any other. It costs a penny, and can be part of a code.
 - A run lies within the message or within one definition.
+- An "earlier" code is one that stands higher in the codebook, whenever it was made. The codebook is listed shortest phrase first, so a new code may replace a run inside an old definition.
 - Selecting a run that's the same as a definition reuses that code, with nothing more to pay.
+- Two codes may have the same definition, after an inner code is struck out or opened. Both are paid for, and only one is offered for reuse.
 - A move that wastes money is allowed, and a code that's no longer used is paid for until it's struck out.
 - The selected occurrence starts ticked, with as many others as fit from left to right. Ticking one unticks those that it overlaps.
-- A hint is the largest saving from making, reusing or striking out one code. Undoing or wiping may save more.
-- Hints are free. The clerk's codebook is always on show, and the postmistress's once that message has been sent.
+
+### The clerk
+- A hint is the largest saving from making, reusing or striking out one code. Undoing, wiping or merging two codes may save more.
+- His hints are free, and his codebook is always on show.
+- When he has no hint, he points me to the postmistress, or to sending if my bill is her price or less.
+
+### The postmistress
+- a and t work wherever h does, and neither changes my telegram. If my bill is her price or less, they only say that she has nothing to teach me.
+- Her opinion is free. She marks a code keep if it stands for the same words as one of hers, however it's nested, and no code above it does. She marks the rest strike, and says how many of her phrases I lack.
+- Her marks stay until my telegram changes, and undoing that change doesn't bring them back.
+- A step makes, reuses or strikes out a code, or opens one code tile. She sets it up, and says which key takes it, what it saves or costs, and how many steps are left, counting this one.
+- She works each step out from what's on my desk, and stops as soon as my bill is her price or less. Her way needn't be the shortest.
+- She never strikes out a code that she'd mark to keep. From the plain message she needs at most one step for each of her codes.
+- Her codebook stays shut until that message has been sent.
+
+### Scoring
 - A round is won by sending for less than the clerk's price, and a tie isn't a win. It can be sent again, and the lowest bill counts.
+- A round is helped once she has shown me a step or her codebook, and stays so through undo, wipe and changes of round.
+- A bill that's sent after that earns two stars at most, or four if it beats her price, and its receipt says that she helped. A receipt from before the help stays as it was.
+- The header counts a helped win apart, as in "won 3 (1 with help)", unless that round was won before the help.
+- When t or p would make a round helped, it only warns me. The same key goes ahead if it's the very next one.
+- Once I've sent a round unaided at her price or less, t and p are free there, with no warning.
+
+### The screen and the sitting
+- Every bracket is closed before the next opens. Of occurrences that overlap, the one at the cursor has the brackets, or else the leftmost, and the others only have their color.
+- From 40 columns up, all three prices and "? rules" are whole at the desk.
+- Closing a codebook goes back to where I opened it, which is the desk or the receipt.
+- The status rows at my desk are never blank. On a plain word, they say what I can do next.
 - Messages grow from four sentences to ten over the first six rounds, and the rounds never end. Any round can be skipped or gone back to.
 - Every key counts, however soon it follows Esc. So Alt with a letter is Esc and then that letter.
-- Nothing is saved. Quitting with q asks first if a round that isn't won has codes in it.
+- Nothing is saved. Quitting with q asks first if a round that isn't won has codes in it, and Ctrl-C never asks.
