@@ -40,6 +40,8 @@ fn lit(color: u8) -> Style {
 // A run of tiles that stands out. Its brackets say the same as its color does.
 type Mark { place: Place, size: Size, style: Style, brackets: (Char, Char) }
 
+const no_brackets = (' ', ' ')
+
 fn tinted(color: u8) -> Style { Style { color: :numbered(16), background: :numbered(color) } }
 
 fn offered(place: Place, size: Size, style: Style = tinted(153)) -> Mark {
@@ -50,30 +52,43 @@ fn ticked(place: Place, size: Size, style: Style = tinted(114)) -> Mark {
   Mark { place, size, style, brackets: ('[', ']') }
 }
 
-// Where marks overlap, the later one shows.
+// The mark at the cursor, and then the others in reading order. They may overlap.
 fn marks(desk: Desk) -> List<Mark> {
   if desk.selection() is some((place, run)) {
-    var echoes = desk.telegram.occurrences(run).map(other => offered(other, run.size))
-    echoes.push(ticked(place, run.size, lit(214)))
-    return echoes
+    echoes = desk.telegram.occurrences(run).map(other => offered(other, run.size))
+    return [ticked(place, run.size, lit(214))] + echoes
   }
 
   :choosing(choice) = desk.mode
-    else return [Mark { place: desk.cursor, size: 1, style: lit(214), brackets: (' ', ' ') }]
+    else return [Mark { place: desk.cursor, size: 1, style: lit(214), brackets: no_brackets }]
 
   size = choice.run.size
-  var found = choice.candidates.filter(place => not choice.is_blocked(place)).map(place => {
+  at_cursor = if choice.is_ticked(desk.cursor) {
+    ticked(desk.cursor, size, lit(46))
+  } else {
+    offered(desk.cursor, size, lit(45))
+  }
+
+  others = choice.candidates.filter(place => not choice.is_blocked(place)).map(place => {
     if choice.is_ticked(place) { ticked(place, size) } else { offered(place, size) }
   })
 
-  found.push(
-    if choice.is_ticked(desk.cursor) {
-      ticked(desk.cursor, size, lit(46))
+  [at_cursor] + others
+}
+
+// Orders the marks from front to back. One that's partly hidden keeps only its color, so that every
+// bracket is closed before the next opens.
+fn layered(marked: [Mark]) -> List<Mark> {
+  var whole = List<Mark>(), behind = List<Mark>()
+  for mark in marked {
+    if whole.any(other => other.covers(mark.place) or mark.covers(other.place)) {
+      behind.push(Mark { ..mark, brackets: no_brackets })
     } else {
-      offered(desk.cursor, size, lit(45))
+      whole.push(mark)
     }
-  )
-  found
+  }
+
+  whole + behind
 }
 
 fn Mark.covers(self, place: Place) -> Bool {
@@ -83,7 +98,7 @@ fn Mark.covers(self, place: Place) -> Bool {
 fn draw_tile(edit frame: Frame, row: Int, telegram: Telegram, cell: Cell, marked: [Mark]) {
   start = cell.place.start
   tile = telegram.tiles(cell.place.line)[start]
-  mark = marked.last_where(other => other.covers(cell.place))
+  mark = marked.first_where(other => other.covers(cell.place))
     else return frame.put(cell.column, row, " {tile.label()} ", tile_style(tile, start))
 
   opening = if start == mark.place.start { mark.brackets.0 } else { ' ' }
@@ -121,7 +136,7 @@ fn draw_entry_margins(edit frame: Frame, row: Int, telegram: Telegram, number: S
 
 pub fn draw(edit frame: Frame, desk: Desk) {
   telegram = desk.telegram
-  marked = marks(desk)
+  marked = layered(marks(desk))
   rows = layout.rows(telegram, frame.columns, frame.rows)
   first = layout.first_visible(rows.size, layout.locate(rows, desk.cursor).0, frame.rows)
   for at, row in rows[first..].first_items(frame.rows) {

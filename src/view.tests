@@ -1,7 +1,7 @@
 // A Session runs the view with no terminal.
 import sim
 import ./helpers { written }
-import ./telegram { Telegram }
+import ./telegram { Place, Telegram }
 
 const up = "\x1b[A"
 const down = "\x1b[B"
@@ -185,6 +185,54 @@ test "ticking a place unticks those that it overlaps, and Enter replaces just wh
   expect game.bill_after("\r") == 44
   expect game.screen_after("").contains("dearest  STOP  ACORN  ACORN  STOP")
   expect game.screen_after("").contains("STOP  do  come  ACORN  do  come  do  come  STOP")
+}
+
+// Whether each bracket on the screen is closed by its own kind before the next opens.
+fn has_paired_brackets(screen: Str) -> Bool {
+  brackets = screen.char_list().filter(char => char is '(' | ')' | '[' | ']')
+  brackets.chunks(2).all(pair => pair is ['(', ')'] | ['[', ']'])
+}
+
+// These keys select the first "do come do come".
+const start_of_stutter = right.repeat(2) + " " + right.repeat(3)
+
+test "brackets pair up where occurrences overlap, and every place can still be ticked" {
+  var game = Game(seed: stuttering_seed)
+  selected = game.screen_after(start_of_stutter)
+  expect selected.contains("STOP [do  come  do  come](do  come  do  come) STOP")
+  expect has_paired_brackets(selected) and has_paired_brackets(game.screen_after(" "))
+
+  var visited = List<Place>()
+  for _ in 0..7 {
+    visited.push_unique(game.app.round().desk.cursor)
+    var looks = List<Text>()
+    for _ in 0..2 {
+      expect has_paired_brackets(game.screen_after(" "))
+      looks.push(game.lit_after("").words().list().join(" "))
+    }
+
+    expect looks.sorted() == ["(do come do come)", "[do come do come]"]
+    expect has_paired_brackets(game.screen_after(right))
+  }
+
+  expect visited.size == 7
+}
+
+type Ticks = List<Bool> where it.size <= 12
+
+test "brackets pair up for any run in a stutter, whatever is ticked" (
+  start: u8,
+  stretch: u8,
+  ticks: Ticks,
+) {
+  set_time_limit(120s)
+  var game = Game(seed: stuttering_seed)
+  keys = right.repeat(start % 10) + " " + right.repeat(1 + stretch % 6)
+  expect has_paired_brackets(game.screen_after(keys))
+  game.press(" ")
+  for is_toggled in ticks {
+    expect has_paired_brackets(game.screen_after(if is_toggled { " " } else { right }))
+  }
 }
 
 test "Enter on a place that's blocked leaves it alone, and goes to the first new tile" {
