@@ -1,7 +1,7 @@
 // What the screen shows, and what each key does.
 import extra/term_ui as ui
 import extra/tui { Run, Style }
-import ./app { App }
+import ./app { App, Round }
 import ./board { muted }
 import ./desk { Direction }
 import ./help
@@ -11,6 +11,9 @@ import ./status
 
 const bold = Style { bold: true }
 const wide_header_columns = 78
+
+// The legend at the desk needs a third row on a screen that's narrower than this.
+const wide_legend_columns = 80
 
 const browsing_keys: [(Str, Str)] = [
   ("←↑↓→", "move"),
@@ -23,7 +26,6 @@ const browsing_keys: [(Str, Str)] = [
   ("s", "send"),
   ("n", "next"),
   ("b", "back"),
-  ("?", "rules"),
   ("q", "quit"),
 ]
 
@@ -154,28 +156,36 @@ fn choosing(edit app: App) {
 
 // A narrow screen leaves out the title and the target, to keep the prices whole.
 fn header(app: App) {
-  ui.with_size(height: :fixed(2), (columns, _) => {
-    is_wide = columns >= wide_header_columns
+  ui.with_size(height: :fit, (columns, _) => {
     ui.row(
       padding: (1, 0),
       style: Style { color: :numbered(231), background: :numbered(88) },
       () => {
-        if is_wide { ui.label("PENNIES FOR THE TELEGRAM", style: bold) }
+        if columns >= wide_header_columns { ui.label("PENNIES FOR THE TELEGRAM", style: bold) }
         ui.spacer()
         ui.label("No. {app.current + 1} · won {app.wins()} · seed {app.seed}")
       },
     )
 
-    round = app.round()
-    (bill, clerks) = (round.desk.telegram.bill(), round.puzzle.clerks.bill())
-    color: tui.Color = if bill < clerks { :green } else { :usual }
-    ui.row(padding: (1, 0), () => {
-      ui.label("Your bill {bill}d   ", style: Style { color, bold: true })
-      ui.label("Clerk {clerks}d   Postmistress {round.puzzle.record.bill()}d")
-      ui.spacer()
-      if is_wide { target(bill, clerks, round.best) }
-    })
+    prices(app.round(), columns)
   })
+}
+
+// The rivals' prices go on a row of their own, if there's no room beside the bill.
+fn prices(round: Round, columns: Size) {
+  (bill, clerks) = (round.desk.telegram.bill(), round.puzzle.clerks.bill())
+  color: tui.Color = if bill < clerks { :green } else { :usual }
+  own = "Your bill {bill}d   "
+  rivals = "Clerk {clerks}d   Postmistress {round.puzzle.record.bill()}d"
+  has_room = own.size + rivals.size + 2 <= columns
+  ui.row(padding: (1, 0), () => {
+    ui.label(own, style: Style { color, bold: true })
+    if has_room { ui.label(rivals) }
+    ui.spacer()
+    if columns >= wide_header_columns { target(bill, clerks, round.best) }
+  })
+
+  if not has_room { ui.row(padding: (1, 0), () => ui.label(rivals)) }
 }
 
 fn target(bill: Int, clerks: Int, best_sent: Int?) {
@@ -192,16 +202,19 @@ fn target(bill: Int, clerks: Int, best_sent: Int?) {
 fn footer(take message: List<Run>, keys: [(Str, Str)]) {
   ui.separator()
   ui.column(height: :fixed(2), padding: (1, 0), () => ui.styled_text(message))
-  legend(keys)
+  ui.with_size(height: :fit, (columns, _) => {
+    // The rules come first, so that they're never cut off. They list any keys that are.
+    legend([("?", "rules")] + keys, rows: if columns >= wide_legend_columns { 2 } else { 3 })
+  })
 }
 
-fn legend(keys: [(Str, Str)]) {
+fn legend(keys: [(Str, Str)], rows: Size = 2) {
   // Spaces that don't break keep each key on the same row as what it does.
   runs = keys.flat_map(((key, action)) => [
     Run { text: key, style: Style { color: :cyan, bold: true } },
     Run { text: " {action}".replace(" ", "\u{a0}") + "  ", style: muted },
   ])
-  ui.column(height: :fixed(2), padding: (1, 0), () => ui.styled_text(runs))
+  ui.column(height: :fixed(rows), padding: (1, 0), () => ui.styled_text(runs))
 }
 
 fn tile_board(edit app: App) {

@@ -47,6 +47,25 @@ test "a narrow screen still shows the prices" {
   expect game.screen_after("").contains("Your bill 58d   Clerk 45d   Postmistress 44d")
 }
 
+test "from 40 columns up, the three prices and the way to the rules are whole at the desk" {
+  set_time_limit(120s)
+
+  // The sixth message costs over 100d, so its prices need more room.
+  (seed, keys, prices) = each(
+    (stuttering_seed, "", ["Your bill 48d", "Clerk 41d", "Postmistress 40d"]),
+    (stuttering_seed, " ", ["Your bill 48d", "Clerk 41d", "Postmistress 40d"]),
+    (stuttering_seed, "h", ["Your bill 48d", "Clerk 41d", "Postmistress 40d"]),
+    (u32(1), "nnnnn", ["Your bill 129d", "Clerk 97d", "Postmistress 94d"]),
+  )
+  var game = Game(seed: seed)
+  game.press(keys)
+  for columns in 40..=90 {
+    game.session.resize((columns, 24))
+    screen = game.screen_after("")
+    expect prices.all(price => screen.contains(price)) and screen.contains("?\u{a0}rules")
+  }
+}
+
 test "a small screen scrolls to the cursor" {
   var game = Game((30, 12))
   expect game.screen_after("").contains("▼") and not game.screen_after("").contains("vest")
