@@ -7,9 +7,12 @@ pub table Rival | title: Str {
   postmistress  | "postmistress"
 }
 
+// Where a rival's codebook was opened.
+pub type Origin = desk | receipt
+
 pub type Screen =
   | desk
-  | book(Rival, Desk)  // A rival's telegram, on a desk of its own that's only for browsing.
+  | book(Rival, Desk, Origin)  // A rival's telegram, on a desk of its own that's only for browsing.
   | receipt
   | help
 
@@ -49,7 +52,7 @@ pub type App {
   pub is_confirming_quit: Bool = false,
 } where current < rounds.size
   // A codebook that's on show is the one behind that rival's price in this round.
-  claim if @screen is :book(rival, book) {
+  claim if @screen is :book(rival, book, _) {
     puzzle = @rounds[@current].puzzle
     identical(book.telegram, if rival is :clerk { puzzle.clerks } else { puzzle.record })
   }
@@ -68,11 +71,15 @@ pub fn App.round(self) -> read Round { @rounds[@current] }
 
 // The player's desk, unless a rival's telegram is on show.
 pub fn App.desk_on_show(self) -> read Desk {
-  if @screen is :book(_, book) { book } else { @round().desk }
+  if @screen is :book(_, book, _) { book } else { @round().desk }
 }
 
 pub fn App.move_cursor(edit self, motion: Motion) {
-  if edit @screen is :book(_, book) { book.move_cursor(motion) } else { @act(:move_cursor(motion)) }
+  if edit @screen is :book(_, book, _) {
+    book.move_cursor(motion)
+  } else {
+    @act(:move_cursor(motion))
+  }
 }
 
 // Does something at the player's own desk.
@@ -117,10 +124,16 @@ pub fn App.open_book(edit self, rival: Rival) {
     return
   }
 
-  @screen = :book(rival, Desk(match rival {
+  book = Desk(match rival {
     :clerk => @round().puzzle.clerks
     :postmistress => @round().puzzle.record
-  }))
+  })
+
+  @screen = :book(rival, book, if @screen is :receipt { :receipt } else { :desk })
+}
+
+pub fn App.close_book(edit self) {
+  @screen = if @screen is :book(_, _, :receipt) { :receipt } else { :desk }
 }
 
 test "the verdict goes by both prices" {

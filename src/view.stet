@@ -40,7 +40,7 @@ pub fn show(edit app: App) {
   header(app)
   match app.screen {
     :desk => desk_screen(edit app)
-    :book(_, _) => book_screen(edit app)
+    :book(_, _, _) => book_screen(edit app)
     :receipt => receipt_screen(edit app)
     :help => help_screen(edit app)
   }
@@ -78,7 +78,7 @@ fn desk_screen(edit app: App) {
 }
 
 fn book_screen(edit app: App) {
-  if app.screen is :book(rival, book) {
+  if app.screen is :book(rival, book, origin) {
     banner = "The {rival.title}'s telegram, at {book.telegram.bill()}d"
     ui.label(
       banner,
@@ -88,12 +88,12 @@ fn book_screen(edit app: App) {
     tile_board(edit app)
     footer(status.meaning(app.desk_on_show()), [
       ("←↑↓→", "look around"),
-      ("Esc", "back to your own"),
+      ("Esc", if origin is :receipt { "back to the receipt" } else { "back to your own" }),
     ])
   }
 
   if ui.is_pressed(:escape) or ui.is_pressed(:char('c')) or ui.is_pressed(:char('p')) {
-    app.show_desk()
+    app.close_book()
   }
 }
 

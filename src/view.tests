@@ -311,6 +311,16 @@ test "the postmistress shows her codebook only after the player has sent one" {
   expect game.screen_after("sp").contains("The postmistress's telegram, at 44d")
 }
 
+test "closing a codebook goes back to where it was opened" {
+  close = each(escape, "c", "p")
+  var game = Game()
+  receipt = game.screen_after("s")
+  expect game.screen_after("c").contains("The clerk's telegram")
+  expect game.screen_after(close) == receipt
+  desk = game.screen_after(escape)
+  expect desk.contains("Codebook 0d") and game.screen_after("c" + close) == desk
+}
+
 test "leaving a telegram keeps the work on it" {
   var game = Game()
   expect game.screen_after("bh\rn").contains("No. 2")
