@@ -20,12 +20,13 @@ pub fn of(desk: Desk) -> List<Run> {
 
 fn browsing(desk: Desk) -> List<Run> {
   number = desk.code_to_strike() else {
-    if not desk.telegram.entries.is_empty() { return [] }
-    return [
-      Run {
-        text: "A penny a word! Find a phrase that repeats, and press Space on its first tile.",
-      },
-    ]
+    text = if desk.telegram.entries.is_empty() {
+      "A penny a word! Find a phrase that repeats, and press Space on its first tile."
+    } else {
+      "Press Space to start another run, h for a hint, or s to send."
+    }
+
+    return [Run { text }]
   }
 
   keys = if desk.tile() is :code(_) {

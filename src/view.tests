@@ -137,6 +137,12 @@ test "o opens one code tile, and x strikes the code out everywhere" {
   expect game.bill_after("u\tx") == 58
 }
 
+test "on a plain word, the status rows say what can be done next" {
+  var game = Game()
+  expect game.screen_after("").contains("press Space on its first tile")
+  expect game.screen_after("h\r" + home).contains("Press Space to start another run")
+}
+
 test "undo and redo go through the changes, and a new change ends the redoing" {
   var game = Game()
   expect game.screen_after("u").contains("nothing to undo")
