@@ -83,7 +83,10 @@ pub fn App.move_cursor(edit self, motion: Motion) {
 }
 
 // Does something at the player's own desk.
-pub fn App.act(edit self, action: Action) { @rounds[@current].desk.apply(action) }
+pub fn App.act(edit self, action: Action) {
+  edit round = @rounds[@current]
+  round.desk.apply(action, round.puzzle.record)
+}
 
 pub fn App.clear_notice(edit self) { @rounds[@current].desk.notice.clear() }
 

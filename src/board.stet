@@ -2,6 +2,7 @@
 import extra/tui { Color, Frame, Style }
 import ./desk { Desk }
 import ./layout { Cell }
+import ./opinion { Opinion }
 import ./telegram { Place, Telegram }
 import ./tiles { Tile }
 
@@ -134,6 +135,25 @@ fn draw_entry_margins(edit frame: Frame, row: Int, telegram: Telegram, number: S
   }
 }
 
+// The postmistress's marks. A sign fits in the margin at any width, and the heading explains it.
+table Grade | sign: Str | color: Color {
+  keep      | "✓"       | :green
+  strike    | "✗"       | :red
+}
+
+fn Grade.style(self) -> Style { Style { color: @color, bold: true } }
+
+fn draw_grade(edit frame: Frame, row: Int, opinion: Opinion, number: Size) {
+  grade: Grade = if opinion.kept.has(number) { :keep } else { :strike }
+  frame.put(0, row, grade.sign, grade.style())
+}
+
+fn draw_codebook_heading(edit frame: Frame, row: Int, desk: Desk) {
+  draw_heading(edit frame, row, "Codebook", desk.telegram.codebook_cost())
+  if desk.opinion is none or desk.telegram.entries.is_empty() { return }
+  for grade in Grade.all { frame.append(" {grade.sign} {grade.name} ", grade.style()) }
+}
+
 pub fn draw(edit frame: Frame, desk: Desk) {
   telegram = desk.telegram
   marked = layered(marks(desk))
@@ -143,10 +163,11 @@ pub fn draw(edit frame: Frame, desk: Desk) {
     match row {
       :blank => {}
       :message_heading => draw_heading(edit frame, at, "Message", telegram.message.size)
-      :codebook_heading => draw_heading(edit frame, at, "Codebook", telegram.codebook_cost())
+      :codebook_heading => draw_codebook_heading(edit frame, at, desk)
       :tiles(cells) => {
         if cells[0].place.line is :entry(number) and cells[0].place.start == 0 {
           draw_entry_margins(edit frame, at, telegram, number)
+          if desk.opinion is some(opinion) { draw_grade(edit frame, at, opinion, number) }
         }
 
         for cell in cells { draw_tile(edit frame, at, telegram, cell, marked) }

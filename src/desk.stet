@@ -1,6 +1,7 @@
 // The player's work on one telegram. This module knows nothing about the screen.
 import ./choice { Choice, share_a_tile }
 import ./clerk { Hint }
+import ./opinion { Opinion, has_reached }
 import ./telegram { Move, Place, Telegram, is_encoded, is_spliced, is_struck, move_saving, price }
 import ./tiles { Tile }
 
@@ -23,6 +24,7 @@ pub type Action =
   | undo
   | redo
   | ask_for_hint
+  | ask_for_opinion
 
 pub type Mode =
   | browsing
@@ -44,6 +46,8 @@ pub type Desk {
   pub readonly mode: Mode = :browsing,
   // What the last key did, or why it did nothing.
   pub notice: Text = "",
+  // What the postmistress said of this telegram, if she's been asked since it last changed.
+  pub readonly opinion: Opinion? = none,
   // The whole app is copied for every key, so the copies share these.
   past: List<Frozen<Snapshot>> = [],
   future: List<Frozen<Snapshot>> = [],
@@ -62,7 +66,8 @@ pub fn Desk.new(take telegram: Telegram) -> Desk {
   Desk { telegram }
 }
 
-pub fn Desk.apply(edit self, action: Action) {
+// `hers` is the postmistress's telegram for the same message.
+pub fn Desk.apply(edit self, action: Action, hers: Telegram) {
   // Looking around, choosing, canceling and asking for a hint never cost the player anything.
   claim if action is not (:confirm | :spell_out | :strike | :wipe | :undo | :redo) {
     identical(@telegram, old @telegram)
@@ -81,6 +86,7 @@ pub fn Desk.apply(edit self, action: Action) {
     :undo => @undo()
     :redo => @redo()
     :ask_for_hint => @ask_for_hint()
+    :ask_for_opinion => @ask_for_opinion(hers)
   }
 }
 
@@ -192,11 +198,12 @@ fn Desk.snapshot(self) -> Frozen<Snapshot> {
 }
 
 // Comes before each change to the telegram, so that it can be undone. It also drops any selection
-// or choice, whose places the change would move.
+// or choice, whose places the change would move, and the postmistress's marks.
 fn Desk.remember(edit self) {
   @past.push(@snapshot())
   @future.clear()
   @mode = :browsing
+  @opinion = none
 }
 
 fn Desk.restore(edit self, snapshot: Frozen<Snapshot>) {
@@ -205,6 +212,7 @@ fn Desk.restore(edit self, snapshot: Frozen<Snapshot>) {
   @cursor = snapshot.cursor
   @telegram = snapshot.telegram
   @mode = :browsing
+  @opinion = none
 }
 
 fn Desk.undo(edit self) {
@@ -354,4 +362,23 @@ fn Desk.ask_for_hint(edit self) {
       @notice = "The clerk tuts. “Strike out {name} with x, and you'll save {hint.saving}d.”"
     }
   }
+}
+
+const nothing_to_teach = "“I have nothing to teach you,” says the postmistress."
+
+fn Desk.ask_for_opinion(edit self, hers: Telegram) {
+  if has_reached(@telegram, hers) {
+    @notice = nothing_to_teach
+    return
+  }
+
+  given = Opinion(@telegram, hers)
+  lacking: Text = if given.lacking == 0 { "none" } else { "{given.lacking}" }
+  @notice = "“You lack {lacking} of my phrases,” says the postmistress."
+  if not @telegram.entries.is_empty() {
+    struck = @telegram.entries.size - given.kept.size
+    @notice += "\nShe marks your codes: {given.kept.size} to keep, and {struck} to strike."
+  }
+
+  @opinion = given
 }

@@ -58,3 +58,16 @@ pub fn take_step(edit telegram: Telegram, step: Step) {
     :strike(line) => if lines[line % lines.size] is :entry(number) { telegram.strike(number) }
   }
 }
+
+pub type Steps = List<Step> where it.size <= 12
+
+// A message of few words, so that two codebooks for it often share phrases, after these steps.
+pub fn played(steps: [Step]) -> Telegram {
+  var telegram = plain("a b a b a a a b a b b a b a b a a a b a b a b a a")
+  for step in steps { take_step(edit telegram, step) }
+  telegram
+}
+
+pub fn code_everywhere(edit telegram: Telegram, run: [Tile]) {
+  telegram.encode(Move { run, places: telegram.occurrences(run) })
+}

@@ -19,6 +19,7 @@ const browsing_keys: [(Str, Str)] = [
   ("←↑↓→", "move"),
   ("Space", "start a run"),
   ("h", "hint"),
+  ("a", "opinion"),
   ("u", "undo"),
   ("r", "redo"),
   ("w", "wipe"),
@@ -124,6 +125,7 @@ fn browsing(edit app: App) {
 
   if ui.is_pressed(:char(' ')) or ui.is_pressed(:enter) { app.act(:start_selection) }
   if ui.is_pressed(:char('h')) { app.act(:ask_for_hint) }
+  if ui.is_pressed(:char('a')) { app.act(:ask_for_opinion) }
   if ui.is_pressed(:char('o')) { app.act(:spell_out) }
   if ui.is_pressed(:char('x')) { app.act(:strike) }
   if ui.is_pressed(:char('w')) { app.act(:wipe) }

@@ -369,6 +369,52 @@ test "two short codes beat the clerk's long one, and a dearer try later doesn't 
   expect game.session.has_quit()
 }
 
+// From the plain first message, these keys code "the new curate has tried to sell", "yet again
+// STOP" and "the prize marrow", for the postmistress's 44d.
+const by_hand = coding(3, 7) + coding(7, 3) + coding(11, 3)
+
+// The code words that have this sign beside them, from the top of the codebook down.
+fn marked(screen: Str, sign: Str) -> Text {
+  rows = screen.lines().filter(row => row.starts_with(sign))
+  rows.map(row => row.trim_prefix(sign).trim().cut(' ').0).join(" ")
+}
+
+test "her opinion marks each code, counts the phrases that are lacking, and is free" {
+  var game = Game()
+  expect game.screen_after("a").contains("You lack 3 of my phrases")
+  screen = game.screen_after("h\rh\ra")
+  expect screen.contains("Your bill 45d") and screen.contains("You lack 2 of my phrases")
+  expect marked(screen, "✓") == "ACORN" and marked(screen, "✗") == "BADGER"
+  expect screen.contains("✓ keep  ✗ strike")
+  expect marked(game.screen_after(right + down + "\t"), "✓") == "ACORN"
+  expect not game.screen_after("u").contains("✓") and not game.screen_after("r").contains("✓")
+
+  receipt = game.screen_after("w" + by_hand + "s")
+  expect receipt.contains("★★★ ") and receipt.contains("won 1 ·")
+}
+
+test "her marks stay through keys that leave the telegram alone, at any width" {
+  var game = Game((each(40, 80), 24))
+  game.press("h\rh\ra")
+  keys = each(" " + right + " " + escape, "h", "r", home + "ox", "nb", "s" + escape, "c" + escape)
+  screen = game.screen_after(keys + "\t")
+  expect marked(screen, "✓") == "ACORN" and marked(screen, "✗") == "BADGER"
+  expect not game.screen_after("c").contains("✓") and not game.screen_after("cn").contains("✓")
+}
+
+test "her marks go with any change to the telegram" {
+  var game = Game()
+  expect game.lit_after("h\rh\ru" + home + right.repeat(3)) == "ACORN"
+  expect game.screen_after("a").contains("✓")
+  expect not game.screen_after(each("h\r", "o", "x", "w", "u", "r")).contains("✓")
+}
+
+test "at her price, she has no opinion to give" {
+  var game = Game()
+  screen = game.screen_after(by_hand + "a")
+  expect screen.contains("nothing to teach") and not screen.contains("✓")
+}
+
 table Press   | keys: Text {
   up          | up
   down        | down
@@ -385,6 +431,7 @@ table Press   | keys: Text {
   short_code  | " " + right + " \r"
   take_hint   | "h\r"
   hint        | "h"
+  opinion     | "a"
   open        | "o"
   strike      | "x"
   undo        | "u"
