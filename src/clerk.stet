@@ -1,10 +1,8 @@
 // The clerk. He always takes the largest saving in sight and never looks ahead, which is how he can
 // be beaten.
+import ./advice { Hint, follow, is_true_quote }
 import ./telegram { Move, Place, Telegram, are_apart, is_clear_of, is_legal, move_saving, price }
 import ./tiles { Tile }
-
-pub type Advice = encode(Move) | strike(Size)
-pub data Hint { advice: Advice, saving: Int }
 
 // Keeps each of the candidates that's an occurrence of the run and is clear of those already kept.
 // In reading order, that keeps as many as there can be.
@@ -62,10 +60,7 @@ pub fn paying_moves(telegram: Telegram) -> List<Move> {
 }
 
 spec fn is_honest(telegram: Telegram, hint: Hint) -> Bool {
-  hint.saving > 0 and match hint.advice {
-    :encode(move) => is_legal(telegram, move) and hint.saving == move_saving(telegram, move)
-    :strike(number) => telegram.entries.has(number) and hint.saving == -telegram.worth(number)
-  }
+  hint.saving > 0 and is_true_quote(telegram, hint)
 }
 
 // The one step that saves most, or none if no step saves anything.
@@ -93,18 +88,6 @@ pub proof fn hints_never_overlap(telegram: Telegram, first: Size, second: Size, 
     not (move.places[first].line == move.places[second].line
       and move.places[first].start <= tile < move.places[first].start + move.run.size
       and move.places[second].start <= tile < move.places[second].start + move.run.size)
-  }
-}
-
-fn follow(edit telegram: Telegram, hint: Hint) {
-  proved require is_honest(telegram, hint)
-  claim Telegram.encode never failed
-  claim price(telegram) == price(old telegram) - hint.saving
-  claim telegram.original == (old telegram).original
-
-  match hint.advice {
-    :encode(move) => telegram.encode(move) catch _ { panic("a hint's move is legal") }
-    :strike(number) => telegram.strike(number)
   }
 }
 

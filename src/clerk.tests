@@ -1,3 +1,4 @@
+import ./advice { Advice }
 import ./helpers { Step, in_entry, in_message, plain, run_of, take_step, written }
 
 test "a stutter is only counted where it doesn't overlap" {

@@ -1,6 +1,7 @@
 // The player's work on one telegram. This module knows nothing about the screen.
+import ./advice { Hint, is_true_quote }
 import ./choice { Choice, share_a_tile }
-import ./clerk { Hint }
+import ./clerk
 import ./opinion { Opinion, has_reached }
 import ./telegram { Move, Place, Telegram, is_encoded, is_spliced, is_struck, move_saving, price }
 import ./tiles { Tile }
@@ -322,8 +323,9 @@ fn Desk.wipe(edit self) {
   @notice = "A clean form. Press u if you want your codes back."
 }
 
-// Whether Enter would make just the hint's move, or x would strike out just its code, for the
-// saving that the clerk stated. The claims on `confirm` and `strike` say what those keys then do.
+// Whether Enter would make just the hint's move, x would strike out just its code, or o would open
+// just its tile, for the saving that it states. The claims on `confirm`, `strike` and `spell_out`
+// say what those keys then do.
 spec fn is_set_up_for(desk: Desk, hint: Hint) -> Bool {
   match hint.advice {
     :encode(move) => desk.mode is :choosing(choice)
@@ -335,10 +337,32 @@ spec fn is_set_up_for(desk: Desk, hint: Hint) -> Bool {
       and desk.code_to_strike() == number
       and desk.telegram.entries.has(number)
       and -desk.telegram.worth(number) == hint.saving
+    :spell_out(_, place) =>
+      desk.mode is :browsing and desk.cursor == place and is_true_quote(desk.telegram, hint)
   }
 }
 
-// Sets the clerk's hint up, so that one more key takes it.
+// Sets a hint up, so that one more key takes it.
+fn Desk.set_up(edit self, hint: Hint) {
+  proved require is_true_quote(@telegram, hint)
+  claim identical(@telegram, old @telegram) and is_set_up_for(self, hint)
+
+  match hint.advice {
+    :encode(move) => {
+      @cursor = move.places[0]
+      @mode = :choosing(Choice.of_move(move, @telegram.occurrences(move.run)))
+    }
+    :strike(number) => {
+      @mode = :browsing
+      @cursor = Place { line: :entry(number), start: 0 }
+    }
+    :spell_out(_, place) => {
+      @mode = :browsing
+      @cursor = place
+    }
+  }
+}
+
 fn Desk.ask_for_hint(edit self) {
   claim identical(@telegram, old @telegram)
   claim if clerk.hint(old @telegram) is some(given) { is_set_up_for(self, given) }
@@ -348,19 +372,17 @@ fn Desk.ask_for_hint(edit self) {
     return
   }
 
-  match hint.advice {
+  @set_up(hint)
+  @notice = match hint.advice {
     :encode(move) => {
-      @cursor = move.places[0]
-      @mode = :choosing(Choice.of_move(move, @telegram.occurrences(move.run)))
       places = move.places.size.with_noun("place", "places")
-      @notice = "The clerk taps the form. “Code this in {places}, and you'll save {hint.saving}d.”"
+      "The clerk taps the form. “Code this in {places}, and you'll save {hint.saving}d.”"
     }
     :strike(number) => {
-      @mode = :browsing
-      @cursor = Place { line: :entry(number), start: 0 }
       name = tiles.code_word(number)
-      @notice = "The clerk tuts. “Strike out {name} with x, and you'll save {hint.saving}d.”"
+      "The clerk tuts. “Strike out {name} with x, and you'll save {hint.saving}d.”"
     }
+    :spell_out(_, _) => panic("opening a tile never saves anything")
   }
 }
 
