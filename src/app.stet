@@ -16,6 +16,11 @@ pub type Screen =
   | receipt
   | help
 
+// The ways that the postmistress helps at the cost of a star, and the keys that ask for them.
+pub table Aid | key: Char {
+  codebook    | 'p'
+}
+
 pub type Verdict = dearer | tied | beat_clerk | matched_record | beat_record
 
 pub fn verdict(bill: Int, puzzle: Puzzle) -> Verdict {
@@ -33,6 +38,13 @@ pub type Round {
   pub readonly desk: Desk,
   // The lowest bill that the player has sent this message for.
   pub readonly best: Int? = none,
+  // The same, but only of those that were sent before any help.
+  best_unaided: Int? = none,
+  // Whether the postmistress has shown a step or her codebook, other than for free.
+  is_helped: Bool = false,
+  // Whether that was so when the last bill was sent. Help that comes later leaves its receipt
+  // alone.
+  pub readonly was_sent_with_help: Bool = false,
 }
   claim @desk.telegram.original == @puzzle.plain.original
 
@@ -43,12 +55,23 @@ fn Round.new(seed: u32, index: Size) -> Round {
 
 fn Round.is_won(self) -> Bool { @best is some(bill) and bill < @puzzle.clerks.bill() }
 
+fn Round.is_won_unaided(self) -> Bool {
+  @best_unaided is some(bill) and bill < @puzzle.clerks.bill()
+}
+
+// A player who has matched the postmistress alone has nothing left to be given away.
+fn Round.is_help_free(self) -> Bool {
+  @best_unaided is some(bill) and bill <= @puzzle.record.bill()
+}
+
 pub type App {
   pub readonly seed: u32,
   // Every round that's been opened is kept, so leaving one loses nothing.
   rounds: List<Round>,
   pub readonly current: Size = 0,
   pub readonly screen: Screen = :desk,
+  // The help that the last key asked for, if it only got a warning.
+  warning: Aid? = none,
   pub is_confirming_quit: Bool = false,
 } where current < rounds.size
   // A codebook that's on show is the one behind that rival's price in this round.
@@ -88,13 +111,22 @@ pub fn App.act(edit self, action: Action) {
   round.desk.apply(action, round.puzzle.record)
 }
 
-pub fn App.clear_notice(edit self) { @rounds[@current].desk.notice.clear() }
+// Comes before every key, which is none if it isn't a character. A notice lasts until the next key,
+// and so does a warning, unless that's the same key again.
+pub fn App.begin_key(edit self, key: Char?) {
+  @rounds[@current].desk.notice.clear()
+  if @warning?.key != key { @warning = none }
+}
 
 pub fn App.show_desk(edit self) { @screen = :desk }
 
 pub fn App.show_help(edit self) { @screen = :help }
 
 pub fn App.wins(self) -> Int { @rounds.count(round => round.is_won()) }
+
+pub fn App.helped_wins(self) -> Int {
+  @rounds.count(round => round.is_won() and not round.is_won_unaided())
+}
 
 // Whether quitting would throw away a codebook that the player is still working on.
 pub fn App.has_unfinished_work(self) -> Bool {
@@ -116,7 +148,25 @@ pub fn App.send(edit self) {
   edit round = @rounds[@current]
   bill = round.desk.telegram.bill()
   round.best = min(bill, round.best else bill)
+  if not round.is_helped { round.best_unaided = round.best }
+  round.was_sent_with_help = round.is_helped
   @screen = :receipt
+}
+
+// Returns whether the postmistress may go ahead. If that would cost a star, the first request only
+// gets a warning, and the second makes the round helped.
+fn App.ask_for_help(edit self, aid: Aid) -> Bool {
+  edit round = @rounds[@current]
+  if round.is_helped or round.is_help_free() { return true }
+  if @warning == aid {
+    round.is_helped = true
+    @warning = none
+    return true
+  }
+
+  round.desk.notice = "The postmistress's help costs a star. Press {aid.key} again to go ahead.\nThis round would then earn two stars at most, unless you beat her price."
+  @warning = aid
+  false
 }
 
 // The postmistress's codebook gives the answer away, so she only shows it after a try.
@@ -126,6 +176,8 @@ pub fn App.open_book(edit self, rival: Rival) {
       "The postmistress will show you her codebook once you've sent your own, with s."
     return
   }
+
+  if rival is :postmistress and not @ask_for_help(:codebook) { return }
 
   book = Desk(match rival {
     :clerk => @round().puzzle.clerks

@@ -1,9 +1,8 @@
 // What the player gets for sending a telegram: the bill, the message as it arrived, and a verdict.
 import extra/term_ui as ui
 import extra/tui { Style }
-import ./app { Verdict }
+import ./app { Round, Verdict }
 import ./puzzle { Puzzle }
-import ./telegram { Telegram }
 
 // Twelve pennies make a shilling.
 fn in_shillings(pennies: Int) -> Text {
@@ -12,12 +11,18 @@ fn in_shillings(pennies: Int) -> Text {
 
 expect in_shillings(45) == "3s 9d" and in_shillings(48) == "4s"
 
-table stars(verdict: Verdict) -> Str {
-  :dearer         => "☆☆☆"
-  :tied           => "★☆☆"
-  :beat_clerk     => "★★☆"
-  :matched_record => "★★★"
-  :beat_record    => "★★★★"
+table stars(verdict: Verdict, is_helped: Bool) -> Str {
+  :dearer         | _     => "☆☆☆"
+  :tied           | _     => "★☆☆"
+  :beat_clerk     | _     => "★★☆"
+  :matched_record | true  => "★★☆"
+  :matched_record | false => "★★★"
+  :beat_record    | _     => "★★★★"
+}
+
+test "a helped bill earns two stars at most, unless it beats the postmistress" {
+  expect Verdict.all.map(verdict => stars(verdict, false).count("★")) == [0, 1, 2, 3, 4]
+  expect Verdict.all.map(verdict => stars(verdict, true).count("★")) == [0, 1, 2, 2, 4]
 }
 
 fn remark(verdict: Verdict, bill: Int, puzzle: Puzzle) -> Text {
@@ -34,17 +39,20 @@ fn remark(verdict: Verdict, bill: Int, puzzle: Puzzle) -> Text {
   }
 }
 
-pub fn show(telegram: Telegram, puzzle: Puzzle) {
+pub fn show(round: Round) {
+  telegram = round.desk.telegram
+  puzzle = round.puzzle.value
   bill = telegram.bill()
   verdict = app.verdict(bill, puzzle)
   color: tui.Color = if verdict is :dearer | :tied { :yellow } else { :green }
   ui.panel("Post Office Telegraphs: receipt", height: :fill, padding: (1, 0), () => {
     ui.scroll("receipt", () => {
-      ui.text("{stars(verdict)}  {remark(verdict, bill, puzzle)}", style: Style {
-        color,
-        bold: true,
-      })
+      ui.text(
+        "{stars(verdict, round.was_sent_with_help)}  {remark(verdict, bill, puzzle)}",
+        style: Style { color, bold: true },
+      )
 
+      if round.was_sent_with_help { ui.text("The postmistress helped you with this one.") }
       ui.label("")
       ui.text(
         "Message {telegram.message.size}d + codebook {telegram.codebook_cost()}d = {bill}d, or {in_shillings(bill)}. In plain words it was {telegram.original.size}d."

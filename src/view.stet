@@ -32,9 +32,8 @@ const browsing_keys: [(Str, Str)] = [
 
 // This runs again after every key, so the state only changes inside handlers.
 pub fn show(edit app: App) {
-  // A notice lasts until the next key.
-  ui.intercept_keys(_ => {
-    app.clear_notice()
+  ui.intercept_keys(event => {
+    app.begin_key(if event is :key(:char(key), :plain) { key } else { none })
     false
   })
 
@@ -99,7 +98,11 @@ fn book_screen(edit app: App) {
 }
 
 fn receipt_screen(edit app: App) {
-  receipt.show(app.round().desk.telegram, app.round().puzzle.value)
+  receipt.show(app.round())
+  if not app.round().desk.notice.is_empty() {
+    ui.column(padding: (1, 0), () => ui.styled_text(status.of(app.round().desk)))
+  }
+
   if ui.is_pressed(:escape) { app.show_desk() }
   if ui.is_pressed(:enter) or ui.is_pressed(:char('n')) { app.next_round() }
   book_keys(edit app)
@@ -164,8 +167,9 @@ fn header(app: App) {
       style: Style { color: :numbered(231), background: :numbered(88) },
       () => {
         if columns >= wide_header_columns { ui.label("PENNIES FOR THE TELEGRAM", style: bold) }
-        ui.spacer()
-        ui.label("No. {app.current + 1} · won {app.wins()} · seed {app.seed}")
+        helped: Text = if app.helped_wins() > 0 { " ({app.helped_wins()} with help)" } else { "" }
+        tally = "No. {app.current + 1} · won {app.wins()}{helped} · seed {app.seed}"
+        ui.text(tally, align: :right, width: :fill)
       },
     )
 

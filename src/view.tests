@@ -314,7 +314,7 @@ test "the receipt has the bill, the decoded message and the verdict" {
 test "the postmistress shows her codebook only after the player has sent one" {
   var game = Game()
   expect game.screen_after("p").contains("once you've sent your own")
-  expect game.screen_after("sp").contains("The postmistress's telegram, at 44d")
+  expect game.screen_after("spp").contains("The postmistress's telegram, at 44d")
 }
 
 test "closing a codebook goes back to where it was opened" {
@@ -413,6 +413,50 @@ test "at her price, she has no opinion to give" {
   var game = Game()
   screen = game.screen_after(by_hand + "a")
   expect screen.contains("nothing to teach") and not screen.contains("✓")
+}
+
+fn star_count(screen: Str) -> Int { screen.count("★") }
+
+test "p is refused before sending, warns after it, and then costs a star" {
+  var game = Game()
+  for _ in 0..3 {
+    expect game.screen_after("p").contains("once you've sent your own")
+  }
+
+  receipt = game.screen_after("s")
+  warned = game.screen_after("p")
+  expect warned.contains("Press p again to go ahead.") and warned.contains("Decoded at the other")
+  expect game.screen_after("p").contains("The postmistress's telegram, at 44d")
+
+  // That bill was sent before she helped.
+  expect game.screen_after(escape) == receipt and not receipt.contains("helped")
+
+  screen = game.screen_after(escape + by_hand + "s")
+  expect star_count(screen) == 2 and screen.contains("The postmistress helped you")
+  expect screen.contains("won 1 (1 with help) ·")
+  expect game.screen_after("p").contains("The postmistress's telegram")
+  expect game.screen_after(escape) == screen
+}
+
+test "any other key after a warning calls it off, even one that does nothing" {
+  var game = Game()
+  between = each(right, escape, "z", "P", "\x10", "a", "nb", "?" + escape, "c" + escape)
+  expect game.screen_after("s" + escape + "p" + between + "p").contains("Press p again")
+  screen = game.screen_after(by_hand + "s")
+  expect star_count(screen) == 3 and screen.contains("won 1 ·") and not screen.contains("help")
+}
+
+test "her codebook is free once her price has been sent unaided, and not just reached" {
+  var game = Game()
+  expect game.screen_after("s" + escape + by_hand + "p").contains("Press p again")
+  expect game.screen_after("sp").contains("The postmistress's telegram")
+  expect star_count(game.screen_after(escape + escape + "s")) == 3
+}
+
+test "a narrow header wraps, and keeps the wins with help and the seed" {
+  var game = Game((30, 24))
+  screen = game.screen_after("spp" + escape + escape + by_hand + "s")
+  expect screen.words().list().join(" ").starts_with("No. 1 · won 1 (1 with help) · seed 1 ")
 }
 
 table Press   | keys: Text {
@@ -613,7 +657,8 @@ test "the board shows just the telegram that's paid for, whether it's the player
   round = copy game.app.round()
   expect tiles_on(game.screen_after("")) == written(round.desk.telegram)
   for (keys, rivals) in [(Text("c"), round.puzzle.clerks), (escape + "sp", round.puzzle.record)] {
-    screen = game.screen_after(keys)
+    var screen = game.screen_after(keys)
+    if screen.contains("Press p again") { screen = game.screen_after("p") }
     expect tiles_on(screen) == written(rivals)
     expect screen.contains("telegram, at {counted_bill(rivals)}d")
   }

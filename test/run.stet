@@ -36,7 +36,7 @@ fn main() {
     wait_for(terminal, edit screen, "No. {number} ")
   }
 
-  terminal.add("sp".bytes)
+  terminal.add("spp".bytes)
   wait_for(terminal, edit screen, "The postmistress's telegram")
   terminal.add("q".bytes)
   wait_for(terminal, edit screen, "Leave the office?")
