@@ -1,5 +1,6 @@
 // The state of a sitting. This module knows nothing about the screen.
 import ./desk { Action, Desk, Motion }
+import ./opinion { has_reached }
 import ./puzzle { Puzzle }
 
 pub table Rival | title: Str {
@@ -18,6 +19,7 @@ pub type Screen =
 
 // The ways that the postmistress helps at the cost of a star, and the keys that ask for them.
 pub table Aid | key: Char {
+  step        | 't'
   codebook    | 'p'
 }
 
@@ -167,6 +169,14 @@ fn App.ask_for_help(edit self, aid: Aid) -> Bool {
   round.desk.notice = "The postmistress's help costs a star. Press {aid.key} again to go ahead.\nThis round would then earn two stars at most, unless you beat her price."
   @warning = aid
   false
+}
+
+// It costs nothing to hear that she has nothing to teach.
+pub fn App.ask_for_lesson(edit self) {
+  if has_reached(@round().desk.telegram, @round().puzzle.record) or @ask_for_help(:step) {
+    edit round = @rounds[@current]
+    round.desk.teach(round.puzzle.record)
+  }
 }
 
 // The postmistress's codebook gives the answer away, so she only shows it after a try.

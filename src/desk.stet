@@ -2,6 +2,7 @@
 import ./advice { Hint, is_true_quote }
 import ./choice { Choice, share_a_tile }
 import ./clerk
+import ./lesson { Lesson }
 import ./opinion { Opinion, has_reached }
 import ./telegram { Move, Place, Telegram, is_encoded, is_spliced, is_struck, move_saving, price }
 import ./tiles { Tile }
@@ -403,4 +404,37 @@ fn Desk.ask_for_opinion(edit self, hers: Telegram) {
   }
 
   @opinion = given
+}
+
+// What matters comes first, since a narrow screen cuts off the end.
+fn describe_lesson(telegram: Telegram, given: Lesson) -> Text {
+  instruction = match given.hint.advice {
+    :encode(move) => {
+      verb = if telegram.code_for(move.run) is none { "make" } else { "reuse" }
+      "Press Enter to {verb} {tiles.code_word(telegram.number_for(move.run))}"
+    }
+    :strike(number) => "Press x to strike out {tiles.code_word(number)}"
+    :spell_out(number, _) => "Press o to open this {tiles.code_word(number)}"
+  }
+
+  saving = given.hint.saving
+  effect: Text = match saving.sign() {
+    1 => "saves {saving}d"
+    0 => "saves nothing"
+    else => "costs {-saving}d"
+  }
+
+  steps = given.steps_left.with_noun("step is", "steps are")
+  "“{instruction}. It {effect}. {steps} left, counting this one,” says the postmistress."
+}
+
+// Sets the postmistress's next step up. It isn't an Action, since the app has to charge for it.
+pub fn Desk.teach(edit self, hers: Telegram) {
+  given = lesson.next(@telegram, hers) else {
+    @notice = nothing_to_teach
+    return
+  }
+
+  @set_up(given.hint)
+  @notice = describe_lesson(@telegram, given)
 }

@@ -20,6 +20,7 @@ const browsing_keys: [(Str, Str)] = [
   ("Space", "start a run"),
   ("h", "hint"),
   ("a", "opinion"),
+  ("t", "teach, for a star"),
   ("u", "undo"),
   ("r", "redo"),
   ("w", "wipe"),
@@ -129,6 +130,7 @@ fn browsing(edit app: App) {
   if ui.is_pressed(:char(' ')) or ui.is_pressed(:enter) { app.act(:start_selection) }
   if ui.is_pressed(:char('h')) { app.act(:ask_for_hint) }
   if ui.is_pressed(:char('a')) { app.act(:ask_for_opinion) }
+  if ui.is_pressed(:char('t')) { app.ask_for_lesson() }
   if ui.is_pressed(:char('o')) { app.act(:spell_out) }
   if ui.is_pressed(:char('x')) { app.act(:strike) }
   if ui.is_pressed(:char('w')) { app.act(:wipe) }

@@ -459,6 +459,147 @@ test "a narrow header wraps, and keeps the wins with help and the seed" {
   expect screen.words().list().join(" ").starts_with("No. 1 · won 1 (1 with help) · seed 1 ")
 }
 
+// The two rows below the board, on a screen of 24 rows, as one line.
+fn status_on(screen: Str) -> Text { screen.lines()[20..22].join(" ").words().list().join(" ") }
+
+// Takes the step that she has just set up, by the key that she names, and checks it against her
+// quote. Returns how many steps she said were left.
+fn Game.take_her_step(edit self) -> Int {
+  screen = @screen_after("")
+  said = status_on(screen)
+  expect said.starts_with("“Press ") and said.ends_with("says the postmistress.")
+  words = said.words().list()
+  @expect_saving(if words[1] == "Enter" { "\r" } else { words[1] }, quoted_saving(screen))
+  at = words.find("left,") else panic("she didn't say how many steps are left: {said}")
+  words[at - 3].to_int() else panic("the steps have no number: {said}")
+}
+
+// Asks for her steps and takes them, until she has none. Returns what she said of each.
+fn Game.take_her_steps(edit self) -> ignorable List<Text> {
+  var sayings = List<Text>(), counts = List<Int>()
+  while not @screen_after("t").contains("nothing to teach") {
+    sayings.push(status_on(@screen_after("")))
+    counts.push(@take_her_step())
+  }
+
+  expect counts == List.filled_by(counts.size, taken => counts.size - taken)
+  expect counted_bill(@app.round().desk.telegram) <= counted_bill(@app.round().puzzle.record)
+  sayings
+}
+
+test "t warns, and then three steps lead from the clerk's price to hers, for two stars" {
+  var game = Game()
+  game.press("h\rh\r")
+  before = copy game.app.round().desk
+  expect game.screen_after("t").contains("costs a star. Press t again to go ahead.")
+  expect game.app.round().desk.mode is :browsing and game.app.round().desk.cursor == before.cursor
+
+  expect game.take_her_steps().map(said => said.cut_text(" left").0) == [
+    "“Press x to strike out BADGER. It costs 3d. 3 steps are",
+    "“Press Enter to make BADGER. It saves 2d. 2 steps are",
+    "“Press Enter to make COMET. It saves 2d. 1 step is",
+  ]
+  after = copy game.app.round().desk.telegram
+  expect after.bill() == 44 and after.entries[0] == before.telegram.entries[0]
+  expect written(after).contains("= yet again STOP")
+    and written(after).contains("= the prize marrow")
+  screen = game.screen_after("s")
+  expect star_count(screen) == 2 and screen.contains("The postmistress helped you")
+  expect screen.contains("won 1 (1 with help) ·")
+}
+
+test "a warning that isn't followed by the same key shows nothing and costs nothing" {
+  var game = Game()
+  expect game.screen_after("t").contains("Press t again")
+  expect game.screen_after(right + "t").contains("Press t again")
+  expect star_count(game.screen_after(by_hand + "s")) == 3
+
+  // Nor does a warning for one key let the other go ahead.
+  game = Game()
+  expect game.screen_after("s" + escape + "tp").contains("Press p again")
+  expect game.screen_after("t").contains("Press t again")
+  expect star_count(game.screen_after(by_hand + "s")) == 3
+}
+
+test "a round stays helped, even if her step wasn't taken, and the next is still unaided" {
+  var game = Game()
+  expect game.screen_after("tt").contains("3 steps are left")
+  game.press(each(escape + "wnb", "\ru", "\rw"))
+  expect star_count(game.screen_after(by_hand + "s")) == 2
+  expect game.screen_after("\rt").contains("Press t again")
+}
+
+test "after sending her price unaided, her steps are free" {
+  var game = Game()
+  expect game.screen_after(by_hand + "t").contains("nothing to teach")
+  expect game.screen_after("t").contains("nothing to teach")
+  expect star_count(game.screen_after("s")) == 3
+  expect game.screen_after("p").contains("The postmistress's telegram")
+  expect game.bill_after(escape + escape + home + right.repeat(3) + "o") == 50
+  screen = game.screen_after("t")
+  expect screen.contains("Press Enter to reuse ACORN. It saves 6d. 1 step is left")
+  expect screen.contains("STOP [the  new  curate  has  tried  to  sell] your")
+  expect screen.count("[the") == 1 and game.bill_after("\r") == 44
+  receipt = game.screen_after("s")
+  expect star_count(receipt) == 3 and receipt.contains("won 1 ·") and not receipt.contains("help")
+}
+
+test "she keeps the higher of two codes for the same words, and never strikes it out" {
+  var game = Game()
+  select = home + right.repeat(13) + " " + right.repeat(2) + " "
+  game.press(select + right + " " + right + " \r")
+  game.press(end + left.repeat(5) + " " + right + " " + right + " \r")
+  game.press(end + left.repeat(4) + " " + right + " \r")
+  expect written(game.app.round().desk.telegram)
+    .ends_with("BADGER = yet again; ACORN = yet again STOP; COMET = BADGER STOP")
+  screen = game.screen_after("a")
+  expect screen.contains("Your bill 62d") and screen.contains("You lack 2 of my phrases")
+  expect marked(screen, "✓") == "ACORN" and marked(screen, "✗") == "BADGER COMET"
+  game.press("t")
+  expect not game.take_her_steps().any(said => said.contains("strike out ACORN"))
+  expect game.bill_after("") == 44
+}
+
+test "in the sixth round, her marks and all that she says fit on the screen" {
+  var game = Game()
+  expect game.bill_after("nnnnn" + "h\r".repeat(8)) == 97
+  screen = game.screen_after("a")
+  expect marked(screen, "✓") == "DODO ELM COMET"
+  expect marked(screen, "✗") == "HERON FIG GROG BADGER ACORN"
+  expect status_on(screen)
+    == "“You lack 6 of my phrases,” says the postmistress. She marks your codes: 3 to keep, and 5 to strike."
+  expect status_on(game.screen_after("t")).ends_with("unless you beat her price.")
+  sayings = game.take_her_steps()
+  for name in ["DODO", "ELM", "COMET"] {
+    expect not sayings.any(said => said.contains("strike out {name}"))
+  }
+
+  expect game.bill_after("") <= 94
+}
+
+test "she has a tile opened if it's in the wrong place" {
+  // She has a code for "the shame", but not in every place that this one is put.
+  var game = Game(seed: 735)
+  game.press(coding(22, 2) + "t")
+  expect game.take_her_steps()
+    .any(said => said.contains("Press o to open this ACORN. It costs 1d."))
+}
+
+test "at 40 columns, her warning and the key, the quote and the count of a step are whole" {
+  var game = Game((40, 24))
+  game.press("h\rh\r")
+  expect game.screen_after("t")
+    .words()
+    .list()
+    .join(" ")
+    .contains("a star. Press t again to go ahead.")
+  expect game.screen_after("t")
+    .words()
+    .list()
+    .join(" ")
+    .contains("Press x to strike out BADGER. It costs 3d. 3 steps are left")
+}
+
 table Press   | keys: Text {
   up          | up
   down        | down
@@ -476,6 +617,8 @@ table Press   | keys: Text {
   take_hint   | "h\r"
   hint        | "h"
   opinion     | "a"
+  teach       | "t"
+  take_step   | "tt\r"
   open        | "o"
   strike      | "x"
   undo        | "u"
@@ -535,7 +678,7 @@ fn counted_bill(telegram: Telegram) -> Int { written(telegram).replace(" =", "")
 fn quoted_saving(screen: Str) -> Int {
   status = screen.lines()[20..22].join(" ")
   if status.contains("saves nothing") { return 0 }
-  for (words, sign) in [("saves ", 1), ("you'll save ", 1), ("wastes ", -1)] {
+  for (words, sign) in [("saves ", 1), ("you'll save ", 1), ("wastes ", -1), ("costs ", -1)] {
     if status.cut_text(words) is (_, some(rest)) {
       return sign * (rest.cut('d').0.to_int() else panic("a quote has no number: {status}"))
     }
