@@ -87,7 +87,7 @@ pub fn Desk.apply(edit self, action: Action, hers: Telegram) {
     :wipe => @wipe()
     :undo => @undo()
     :redo => @redo()
-    :ask_for_hint => @ask_for_hint()
+    :ask_for_hint => @ask_for_hint(hers)
     :ask_for_opinion => @ask_for_opinion(hers)
   }
 }
@@ -364,12 +364,18 @@ fn Desk.set_up(edit self, hint: Hint) {
   }
 }
 
-fn Desk.ask_for_hint(edit self) {
+fn Desk.ask_for_hint(edit self, hers: Telegram) {
   claim identical(@telegram, old @telegram)
   claim if clerk.hint(old @telegram) is some(given) { is_set_up_for(self, given) }
 
   hint = clerk.hint(@telegram) else {
-    @notice = "The clerk shrugs. “No one step will save a penny now.”\nTo do better, undo a big code, and try its parts or a different cut."
+    pointer = if has_reached(@telegram, hers) {
+      "Press s to send it"
+    } else {
+      "Try the postmistress, with a or t"
+    }
+
+    @notice = "“No one step will save a penny now. {pointer},” says the clerk, and shrugs."
     return
   }
 

@@ -2,32 +2,36 @@
 import extra/term_ui as ui
 import extra/tui { Style }
 
-const rules = "Every tile costs a penny (1d). Turn a run of tiles into a code, and it's one tile wherever you use it. Its entry in the codebook costs 1d for the code word and 1d for each tile in it. Entries can contain other codes, but never themselves. The clerk always grabs the biggest saving first, and on every message there's a cheaper way."
+// The page only just fits a screen of 80 by 24.
+const rules = "Every tile costs a penny (1d). Turn a run of tiles into a code, and it's one tile wherever you use it. Its entry costs 1d for the code word and 1d for each tile in it. Entries can contain other codes, but never themselves. The clerk grabs the biggest saving first, and there's always a cheaper way."
+
+const scoring = "Her steps and codebook cost a star, so t and p warn you: press again to go on. The round then earns two stars at most, or four if you beat her, and a win is “with help”. Both are free once you've sent her price unaided."
 
 const keys: [(Str, Str)] = [
   ("Arrows", "move. Home and End jump, and Tab visits the codebook"),
-  ("Space", "start a run, end it, and then tick or untick its occurrences"),
-  ("Enter", "replace the ticked occurrences. Esc cancels"),
-  ("", "To reuse a code, select a run that's the same as its entry"),
-  ("o", "open one code tile, putting its definition in its place"),
-  ("x", "strike a code out, everywhere"),
+  ("Space", "start a run, end it, and tick or untick its places. Esc cancels"),
+  ("Enter", "replace the ticked places. A run that matches an entry reuses it"),
+  ("o x", "open one code tile, or strike a code out everywhere"),
   ("u r w", "undo, redo, or wipe the form clean"),
-  ("h", "ask the clerk for a hint"),
   ("s", "send the telegram. You can try again as often as you like"),
-  ("c p", "see the clerk's codebook, or after sending, the postmistress's"),
   ("n b", "go to the next telegram or back. Your work is kept till you quit"),
   ("q", "quit"),
+  ("h", "ask the clerk for a hint, which is free"),
+  ("a", "ask the postmistress which codes to keep ✓ or strike ✗, also free"),
+  ("t", "have her teach you one step toward her codebook"),
+  ("c p", "see the clerk's codebook, or after sending, the postmistress's"),
 ]
 
 pub fn show() {
   ui.panel("How to play", height: :fill, padding: (1, 0), () => ui.scroll("help", () => {
     ui.text(rules)
-    ui.label("")
     for (key, action) in keys {
       ui.row(() => {
         ui.label(key, style: Style { color: :cyan, bold: true }, width: :fixed(8))
         ui.text(action, width: :fill)
       })
     }
+
+    ui.text(scoring)
   }))
 }

@@ -66,7 +66,7 @@ fn quit_dialog(edit app: App) {
 fn help_screen(edit app: App) {
   help.show()
   if ui.is_pressed(:escape) or ui.is_pressed(:char('?')) { app.show_desk() }
-  legend([("Esc", "back to the telegram")])
+  legend([("Esc", "back to the telegram")], rows: 1)
 }
 
 fn desk_screen(edit app: App) {

@@ -339,6 +339,9 @@ test "the rules and all the keys fit on one screen" {
   var game = Game()
   screen = game.screen_after("?")
   expect screen.contains("Every tile costs a penny") and screen.contains("q       quit")
+  expect screen.contains("a       ask the postmistress")
+    and screen.contains("t       have her teach")
+  expect screen.contains("cost a star") and screen.contains("sent her price unaided.")
   expect game.screen_after(escape).contains("Message 58d")
 }
 
@@ -451,6 +454,21 @@ test "her codebook is free once her price has been sent unaided, and not just re
   expect game.screen_after("s" + escape + by_hand + "p").contains("Press p again")
   expect game.screen_after("sp").contains("The postmistress's telegram")
   expect star_count(game.screen_after(escape + escape + "s")) == 3
+}
+
+test "with no hint to give, the clerk points to the postmistress, or at her price to sending" {
+  var game = Game()
+  expect game.screen_after("h\rh\rh").contains("Try the postmistress, with a or t")
+  screen = game.screen_after("w" + by_hand + "h")
+  expect screen.contains("No one step will save a penny now. Press s to send it")
+  expect not screen.contains("Try the postmistress")
+}
+
+test "the legend at the desk has all of its keys, from 64 columns up" {
+  var game = Game((each(64, 79, 80), 24))
+  screen = game.screen_after("").replace("\u{a0}", " ")
+  expect browsing_keys.all(((key, action)) => screen.contains("{key} {action}"))
+  expect screen.contains("a opinion") and screen.contains("t teach, for a star")
 }
 
 test "a narrow header wraps, and keeps the wins with help and the seed" {
