@@ -1,4 +1,4 @@
-import ./helpers { in_message }
+import ./helpers { in_entry, in_message }
 import ./telegram { Place, Telegram }
 import ./tiles { Tile }
 
@@ -64,4 +64,95 @@ test "a player who copies the postmistress's codebook wins the round at her pric
   app.copy_out(record)
   app.send()
   expect app.round().best == record.bill() and app.wins() == 1
+}
+
+// Whole jobs in a sitting of two rounds. A near win is between the two rivals' prices.
+type Deed = win | near_win | wipe | undo | send | ask(Aid) | ask_twice(Aid) | other_key | switch
+
+type Deeds = List<Deed> where it.size <= 20
+
+// A round's score, as NOTES.md words it.
+type Ledger { is_helped: Bool = false, sent: List<(Int, Bool)> = [] }
+
+fn Ledger.has_sent_unaided(self, most: Int) -> Bool {
+  @sent.any(((bill, was_helped)) => bill <= most and not was_helped)
+}
+
+// Presses t or p, and returns whether she showed a step or her codebook.
+fn App.is_shown(edit self, aid: Aid) -> Bool {
+  @begin_key(aid.key)
+  if aid is :step { @ask_for_lesson() } else { @open_book(:postmistress) }
+  is_shown = @screen is :book(_, _, _) or @round().desk.notice.contains("counting this one")
+  @act(:cancel)
+  @show_desk()
+  is_shown
+}
+
+fn App.strike_cheapest(edit self) {
+  mine = copy @round().desk.telegram
+  number = mine.entries.keys().min_by(number => mine.worth(number)) else panic("there's no code")
+  @go_to(in_entry(number, 0))
+  @act(:strike)
+}
+
+// The clerk pays 97d for this message. She pays 94d, with a code that saves just a penny.
+fn two_rounds() -> List<Round> { List.filled(2, Round(1, 5)) }
+
+test "warnings, receipts and wins agree with a ledger of what was shown and sent" (deeds: Deeds) {
+  set_time_limit(300s)
+  var app = App { seed: 1, rounds: two_rounds() }, ledgers = [Ledger {}, Ledger {}]
+  var warned: Aid? = none
+  record = copy app.round().puzzle.record
+  (clerks, hers) = (97, 94)
+  for deed in deeds {
+    edit ledger = ledgers[app.current]
+    bill = app.round().desk.telegram.bill()
+    if deed is not (:ask(_) | :ask_twice(_)) {
+      app.begin_key(none)
+      warned = none
+    }
+
+    match deed {
+      :win | :near_win => {
+        app.act(:wipe)
+        app.copy_out(record)
+        if deed is :near_win { app.strike_cheapest() }
+      }
+      :wipe => app.act(:wipe)
+      :undo => app.act(:undo)
+      :send => {
+        app.send()
+        expect app.round().was_sent_with_help == ledger.is_helped
+        ledger.sent.push((bill, ledger.is_helped))
+        app.show_desk()
+      }
+      :ask(aid) | :ask_twice(aid) => for _ in 0..if deed is :ask(_) { 1 } else { 2 } {
+        has_something = if aid is :step { bill > hers } else { not ledger.sent.is_empty() }
+        is_charged = has_something and not ledger.is_helped and not ledger.has_sent_unaided(hers)
+        only_warns = is_charged and warned != aid
+        expect app.is_shown(aid) == (has_something and not only_warns)
+        expect app.round().desk.notice.contains("costs a star") == only_warns
+        if is_charged and not only_warns { ledger.is_helped = true }
+        warned = if only_warns { aid } else { none }
+      }
+      :other_key => {}
+      :switch => if app.current == 0 { app.next_round() } else { app.previous_round() }
+    }
+
+    won = ledgers.filter(round => round.sent.any(((sent, _)) => sent < clerks))
+    expect app.wins() == won.size
+    expect app.helped_wins() == won.count(round => not round.has_sent_unaided(clerks - 1))
+  }
+}
+
+test "a round that was won before the help isn't counted apart, though its later bills are helped" {
+  var app = App { seed: 1, rounds: two_rounds() }
+  app.copy_out(copy app.round().puzzle.record)
+  app.strike_cheapest()
+  app.send()
+  expect app.round().best == 95 and not app.is_shown(:step) and app.is_shown(:step)
+  app.act(:undo)
+  app.send()
+  expect app.round().best == 94 and app.round().was_sent_with_help
+  expect app.wins() == 1 and app.helped_wins() == 0
 }
