@@ -1,5 +1,5 @@
 // One change to a telegram that somebody recommends, and what it's said to save.
-import ./telegram { Move, Place, Telegram, is_legal, move_saving, price }
+import ./telegram { Move, Place, Telegram, code_worth, is_legal, move_saving, price }
 
 pub type Advice = encode(Move) | strike(Size) | spell_out(Size, Place)
 
@@ -10,7 +10,7 @@ pub data Hint { advice: Advice, saving: Int }
 pub spec fn is_true_quote(telegram: Telegram, hint: Hint) -> Bool {
   match hint.advice {
     :encode(move) => is_legal(telegram, move) and hint.saving == move_saving(telegram, move)
-    :strike(number) => telegram.entries.has(number) and hint.saving == -telegram.worth(number)
+    :strike(number) => telegram.entries.has(number) and hint.saving == -code_worth(telegram, number)
     :spell_out(number, place) => telegram.has_tile(place)
       and telegram.tiles(place.line)[place.start].is_code(number)
       and telegram.entries.has(number)

@@ -4,7 +4,9 @@ import ./choice { Choice, share_a_tile }
 import ./clerk
 import ./lesson { Lesson }
 import ./opinion { Opinion, has_reached }
-import ./telegram { Move, Place, Telegram, is_encoded, is_spliced, is_struck, move_saving, price }
+import ./telegram {
+  Move, Place, Telegram, code_worth, is_encoded, is_spliced, is_struck, move_saving, price,
+}
 import ./tiles { Tile }
 
 pub type Direction = back | forward
@@ -289,7 +291,7 @@ pub fn Desk.code_to_strike(self) -> Size? {
 fn Desk.strike(edit self) {
   claim if (old self).code_to_strike() is some(number) {
     is_struck(old @telegram, @telegram, number)
-      and price(@telegram) == price(old @telegram) + (old @telegram).worth(number)
+      and price(@telegram) == price(old @telegram) + code_worth(old @telegram, number)
   } else {
     identical(@telegram, old @telegram)
   }
@@ -337,7 +339,7 @@ spec fn is_set_up_for(desk: Desk, hint: Hint) -> Bool {
     :strike(number) => desk.mode is :browsing
       and desk.code_to_strike() == number
       and desk.telegram.entries.has(number)
-      and -desk.telegram.worth(number) == hint.saving
+      and -code_worth(desk.telegram, number) == hint.saving
     :spell_out(_, place) =>
       desk.mode is :browsing and desk.cursor == place and is_true_quote(desk.telegram, hint)
   }

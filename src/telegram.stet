@@ -476,10 +476,17 @@ pub fn Telegram.use_count(self, number: Size) -> Int {
     + @entries.values().sum(entry => entry.tiles.count(tile => tile.is_code(number)))
 }
 
+// Each use of the code is one tile in place of its definition, and its entry has to be paid for.
+pub spec fn code_worth(telegram: Telegram, number: Size) -> Int {
+  entry = telegram.entries.get(number) else return 0
+  use_total(telegram, number) * (entry.tiles.size - 1) - (1 + entry.tiles.size)
+}
+
 // How many pennies the code saves, compared with spelling it out everywhere. It's negative for a
 // code that doesn't pay for its entry.
 pub fn Telegram.worth(self, number: Size) -> Int {
   require @entries.has(number)
+  claim result == code_worth(self, number)
 
   entry = @entries[number]
   @use_count(number) * (entry.tiles.size - 1) - entry.cost()
@@ -548,7 +555,7 @@ pub spec fn is_struck(before: Telegram, after: Telegram, number: Size) -> Bool {
 pub fn Telegram.strike(edit self, number: Size) {
   require @entries.has(number)
   claim @original == old @original and not @entries.has(number)
-  claim price(self) == price(old self) + (old self).worth(number)
+  claim price(self) == price(old self) + code_worth(old self, number)
   claim is_struck(old self, self, number)
 
   spec definition = @entries[number].tiles
