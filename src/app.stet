@@ -2,6 +2,7 @@
 import ./desk { Action, Desk, Motion }
 import ./opinion { has_reached }
 import ./puzzle { Puzzle }
+import ./telegram { price }
 
 pub table Rival | title: Str {
   clerk         | "clerk"
@@ -49,6 +50,15 @@ pub type Round {
   pub readonly was_sent_with_help: Bool = false,
 }
   claim @desk.telegram.original == @puzzle.plain.original
+  // Until there's help, every bill counts as unaided.
+  claim if not @is_helped { @best_unaided == @best and not @was_sent_with_help }
+  // A round that's been sent unaided at her price is never charged for.
+  claim if @is_helped and @best_unaided is some(bill) { bill > price(@puzzle.record) }
+
+// Whether the star has been paid, or needn't be.
+spec fn may_be_shown_help(round: Round) -> Bool {
+  round.is_helped or (round.best_unaided is some(bill) and bill <= price(round.puzzle.record))
+}
 
 fn Round.new(seed: u32, index: Size) -> Round {
   puzzle = Puzzle(seed, index)
@@ -80,6 +90,21 @@ pub type App {
   claim if @screen is :book(rival, book, _) {
     puzzle = @rounds[@current].puzzle
     identical(book.telegram, if rival is :clerk { puzzle.clerks } else { puzzle.record })
+  }
+  // Her codebook is never on show before a try, or in a round that could still gain by it unpaid.
+  claim if @screen is :book(:postmistress, _, _) {
+    @rounds[@current].best is not none and may_be_shown_help(@rounds[@current])
+  }
+  // Help is never forgotten, and no bill counts as unaided after it.
+  claim every method {
+    every at, round in old @rounds {
+      if round.is_helped {
+        at < @rounds.size
+          and @rounds[at].is_helped
+          and @rounds[at].best_unaided == round.best_unaided
+          and (@rounds[at].was_sent_with_help or not round.was_sent_with_help)
+      }
+    }
   }
   // A round keeps its puzzle, and nothing happens to it while the player is at another.
   claim every method {
@@ -147,6 +172,8 @@ pub fn App.previous_round(edit self) {
 }
 
 pub fn App.send(edit self) {
+  claim @round().was_sent_with_help == (old self).round().is_helped
+
   edit round = @rounds[@current]
   bill = round.desk.telegram.bill()
   round.best = min(bill, round.best else bill)
@@ -158,6 +185,9 @@ pub fn App.send(edit self) {
 // Returns whether the postmistress may go ahead. If that would cost a star, the first request only
 // gets a warning, and the second makes the round helped.
 fn App.ask_for_help(edit self, aid: Aid) -> Bool {
+  claim result == (may_be_shown_help((old self).round()) or old @warning == aid)
+  claim result == may_be_shown_help(@round())
+
   edit round = @rounds[@current]
   if round.is_helped or round.is_help_free() { return true }
   if @warning == aid {
@@ -173,6 +203,15 @@ fn App.ask_for_help(edit self, aid: Aid) -> Bool {
 
 // It costs nothing to hear that she has nothing to teach.
 pub fn App.ask_for_lesson(edit self) {
+  claim identical(@round().desk.telegram, (old self).round().desk.telegram)
+
+  // No step is shown unpaid.
+  claim if price(@round().desk.telegram) <= price(@round().puzzle.record) {
+    @round().is_helped == (old self).round().is_helped
+  } else {
+    Desk.teach.calls.size == if may_be_shown_help(@round()) { 1 } else { 0 }
+  }
+
   if has_reached(@round().desk.telegram, @round().puzzle.record) or @ask_for_help(:step) {
     edit round = @rounds[@current]
     round.desk.teach(round.puzzle.record)

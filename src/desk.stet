@@ -72,7 +72,7 @@ pub fn Desk.new(take telegram: Telegram) -> Desk {
 
 // `hers` is the postmistress's telegram for the same message.
 pub fn Desk.apply(edit self, action: Action, hers: Telegram) {
-  // Looking around, choosing, canceling and asking for a hint never cost the player anything.
+  // Looking around, choosing, canceling and asking for advice never cost the player anything.
   claim if action is not (:confirm | :spell_out | :strike | :wipe | :undo | :redo) {
     identical(@telegram, old @telegram)
   }
@@ -438,6 +438,13 @@ fn describe_lesson(telegram: Telegram, given: Lesson) -> Text {
 
 // Sets the postmistress's next step up. It isn't an Action, since the app has to charge for it.
 pub fn Desk.teach(edit self, hers: Telegram) {
+  claim identical(@telegram, old @telegram)
+  claim if lesson.next(old @telegram, hers) is some(given) {
+    is_set_up_for(self, given.hint)
+  } else {
+    @mode == old @mode and @cursor == old @cursor
+  }
+
   given = lesson.next(@telegram, hers) else {
     @notice = nothing_to_teach
     return

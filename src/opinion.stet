@@ -1,6 +1,6 @@
 // What the postmistress thinks of the player's codebook. She goes by the words that a code stands
 // for, and not by its code word or by how it's nested.
-import ./telegram { Telegram }
+import ./telegram { Telegram, price }
 
 pub data Opinion {
   kept: List<Size>,  // The codes to keep. All the others are to be struck out.
@@ -21,7 +21,11 @@ pub fn is_kept(mine: Telegram, hers: Telegram, number: Size) -> Bool {
 }
 
 // She has nothing to teach a player who's down to her price.
-pub fn has_reached(mine: Telegram, hers: Telegram) -> Bool { mine.bill() <= hers.bill() }
+pub fn has_reached(mine: Telegram, hers: Telegram) -> Bool {
+  claim result == (price(mine) <= price(hers))
+
+  mine.bill() <= hers.bill()
+}
 
 pub fn Opinion.new(mine: Telegram, hers: Telegram) -> Opinion {
   kept = mine.entries.keys().filter(number => is_kept(mine, hers, number))
