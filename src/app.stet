@@ -1,6 +1,6 @@
 // The state of a sitting. This module knows nothing about the screen.
 import ./desk { Action, Desk, Motion }
-import ./opinion { has_reached }
+import ./opinion { deserves_keeping, has_reached }
 import ./puzzle { Puzzle }
 import ./telegram { price }
 
@@ -50,6 +50,12 @@ pub type Round {
   pub readonly was_sent_with_help: Bool = false,
 }
   claim @desk.telegram.original == @puzzle.plain.original
+  // Her marks are never for an earlier telegram.
+  claim if @desk.opinion is some(given) {
+    every number: Size {
+      given.kept.has(number) == deserves_keeping(@desk.telegram, @puzzle.record, number)
+    }
+  }
   // Until there's help, every bill counts as unaided.
   claim if not @is_helped { @best_unaided == @best and not @was_sent_with_help }
   // A round that's been sent unaided at her price is never charged for.

@@ -4,8 +4,8 @@
 // She strikes out the codes that she wouldn't keep, then opens the tiles that cut across her own,
 // and then codes what's left, shortest phrase first. No stage makes work for an earlier one.
 import ./advice { Hint, follow, is_true_quote }
-import ./opinion { code_for_phrase, has_reached, is_kept }
-import ./telegram { Line, Move, Place, Telegram }
+import ./opinion { code_for_phrase, deserves_keeping, has_reached, is_kept }
+import ./telegram { Line, Move, Place, Telegram, price }
 import ./tiles { Tile }
 
 // `steps_left` counts this step too.
@@ -109,6 +109,7 @@ fn move_to_make(mine: Telegram, hers: Telegram) -> Move {
 
 fn next_step(mine: Telegram, hers: Telegram) -> Hint {
   claim is_true_quote(mine, result)
+  claim if result.advice is :strike(number) { not deserves_keeping(mine, hers, number) }
 
   if code_to_strike(mine, hers) is some(number) {
     return Hint { advice: :strike(number), saving: -mine.worth(number) }
@@ -123,23 +124,62 @@ fn next_step(mine: Telegram, hers: Telegram) -> Hint {
   Hint { advice: :encode(move), saving: mine.saving(move) }
 }
 
+fn after_step(take mine: Telegram, hers: Telegram) -> Telegram {
+  step = next_step(mine, hers)
+  follow(edit mine, step)
+  mine
+}
+
+// Whether her steps first bring the bill to her price or less after just this many.
+spec fn arrives_in(mine: Telegram, hers: Telegram, count: Int) -> Bool {
+  decreases count
+
+  if count <= 0 { return count == 0 and price(mine) <= price(hers) }
+  price(mine) > price(hers) and arrives_in(after_step(mine, hers), hers, count - 1)
+}
+
 // She counts the steps by taking them all on a copy.
 fn steps_to_her_price(mine: Telegram, hers: Telegram) -> Int {
+  claim arrives_in(mine, hers, result)
+
   var trial = copy mine, count = 0
   while not has_reached(trial, hers) {
-    step = next_step(trial, hers)
-    follow(edit trial, step)
+    invariant count >= 0
+    invariant every total: Int {
+      if total >= count {
+        arrives_in(mine, hers, total) == arrives_in(trial, hers, total - count)
+      }
+    }
+
+    trial = after_step(trial, hers)
     count += 1
   }
 
   count
 }
 
-// Her next step, or none if she has nothing to teach. Both telegrams are for the same message.
+// Her next step, or none if she has nothing to teach.
 pub fn next(mine: Telegram, hers: Telegram) -> Lesson? {
+  require mine.original == hers.original
   claim (result is none) == has_reached(mine, hers)
   claim if result is some(given) { is_true_quote(mine, given.hint) }
+  claim if result is some(given) { given.hint == next_step(mine, hers) }
+  claim arrives_in(mine, hers, result?.steps_left else 0)
+  claim if result is some(given) and given.hint.advice is :strike(number) {
+    not deserves_keeping(mine, hers, number)
+  }
 
   if has_reached(mine, hers) { return none }
   Lesson { hint: next_step(mine, hers), steps_left: steps_to_her_price(mine, hers) }
+}
+
+// Only one count is right for a telegram. So when she's asked again after a step, she says one
+// fewer.
+pub proof fn only_one_count_is_right(mine: Telegram, hers: Telegram, count: Int, other: Int) {
+  claim if arrives_in(mine, hers, count) and arrives_in(mine, hers, other) { count == other }
+  decreases count
+
+  if count > 0 and other > 0 and price(mine) > price(hers) {
+    only_one_count_is_right(after_step(mine, hers), hers, count - 1, other - 1)
+  }
 }
