@@ -144,7 +144,6 @@ fn steps_to_her_price(mine: Telegram, hers: Telegram) -> Int {
 
   var trial = copy mine, count = 0
   while not has_reached(trial, hers) {
-    invariant count >= 0
     invariant every total: Int {
       if total >= count {
         arrives_in(mine, hers, total) == arrives_in(trial, hers, total - count)

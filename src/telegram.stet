@@ -132,10 +132,12 @@ pub fn Telegram.places(self) -> List<Place> {
   var places = List<Place>()
   lines = @lines()
   for at, line in lines {
+    // The list has just the tiles of the lines so far.
     invariant every place: Place {
       places.has(place) == (@has_tile(place) and lines[..at].has(place.line))
     }
 
+    // They're in order, and none comes twice.
     invariant are_apart(places, 1)
 
     for start in 0..@tiles(line).size {
