@@ -36,7 +36,16 @@ fn main() {
     wait_for(terminal, edit screen, "No. {number} ")
   }
 
-  terminal.add("spp".bytes)
+  // Her steps from the plain message all make codes, so Enter takes each. Once she has none
+  // left, Enter starts a run, and Esc cancels that.
+  terminal.add("att".bytes)
+  wait_for(terminal, edit screen, "steps are left")
+  terminal.add(("\r\x1bt".repeat(20)).bytes)
+  wait_for(terminal, edit screen, "nothing to teach")
+  terminal.add("s".bytes)
+  wait_for(terminal, edit screen, "won 1 (1 with help)")
+
+  terminal.add("p".bytes)
   wait_for(terminal, edit screen, "The postmistress's telegram")
   terminal.add("q".bytes)
   wait_for(terminal, edit screen, "Leave the office?")
