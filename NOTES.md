@@ -50,7 +50,7 @@
 
 ### The screen and the sitting
 - Every bracket is closed before the next opens. Of occurrences that overlap, the one at the cursor has the brackets, or else the leftmost, and the others only have their color.
-- From 40 columns up, all three prices and "? rules" are whole at the desk.
+- From 40 columns up, all three prices and "? rules" are whole at the desk. Below 80 columns the legend has a third row, and the prices take a second if they need it.
 - Closing a codebook goes back to where I opened it, which is the desk or the receipt.
 - The status rows at my desk are never blank. On a plain word, they say what I can do next.
 - Messages grow from four sentences to ten over the first six rounds, and the rounds never end. Any round can be skipped or gone back to.
