@@ -1,8 +1,9 @@
 # Notes
 
 ## Open questions about the spec
-- **Do c and p lead back to the receipt, as Esc does?** All three close a codebook, and only Esc was asked for. Here they all go back to where it was opened.
-- **Does beating the postmistress with her help count as a win with help?** Here it does. It earns four stars, and the receipt still says that she helped.
+- **What if only some of a code's tiles have that tile beside them?** Here the stretch is refused, and the status rows say where one of the others is. Spelling those out instead could cost money, and a stretch is only said to save something or nothing.
+- **What if another code is defined as just this one and that tile?** Here the stretch is refused, since it would leave that code as a mere second name, which no other move may do. Striking that code out first lets it go ahead.
+- **Does undoing a stretch bring the postmistress's marks back?** Here it doesn't, as with any other change, and a asks for them again for free. "Everything that a stretch changed" is taken to be the telegram, its bill and the cursor.
 
 ## Rules that must always hold
 1. Expanding my code tiles gives back my aunt's message, word for word.
@@ -15,6 +16,8 @@
 8. From any codebook, taking the postmistress's steps brings my bill to her price or less, in no more steps than she first said.
 9. Each of her steps changes my bill by just what she said.
 10. Within a sitting, nothing makes a helped bill count as unaided.
+11. A stretch changes my bill by just what the status rows say.
+12. One undo puts everything that a stretch changed back as it was.
 
 ## Other rules
 ### Codes
@@ -22,12 +25,20 @@
 - A run lies within the message or within one definition.
 - An "earlier" code is one that stands higher in the codebook, whenever it was made. The codebook is listed shortest phrase first, so a new code may replace a run inside an old definition.
 - Selecting a run that's the same as a definition reuses that code, with nothing more to pay.
-- Two codes may have the same definition, after an inner code is struck out or opened. Both are paid for, and only one is offered for reuse.
+- Two codes may have the same definition, after one is stretched, or an inner code is struck out or opened. Both are paid for, and only one is offered for reuse.
 - A move that wastes money is allowed, and a code that's no longer used is paid for until it's struck out.
 - The selected occurrence starts ticked, with as many others as fit from left to right. Ticking one unticks those that it overlaps.
 
+### Stretching
+- On a code tile, > stretches its code over the tile to its right, and < over the tile to its left. In a definition that's the code at the cursor, and not the entry that it's in.
+- That tile, a word or a code, joins that end of the definition, and goes from beside every tile of the code. The code keeps its code word, and no entry is added or removed.
+- Every tile of the code, in the message and in definitions, needs that very tile beside it in its own line. The same words coded another way won't do.
+- The status rows say what it saved, which is a penny for each tile of the code but one, and what the code now means. The cursor stays on the same code tile.
+- A stretch is one step for undo and redo, and costs no star. One that can't be made changes nothing, and the status rows say why.
+- The keys do nothing while I'm selecting, ticking or looking at a rival's codebook. Neither rival ever stretches a code.
+
 ### The clerk
-- A hint is the largest saving from making, reusing or striking out one code. Undoing, wiping or merging two codes may save more.
+- A hint is the largest saving from making, reusing or striking out one code. Stretching, undoing, wiping or merging two codes may save more.
 - His hints are free, and his codebook is always on show.
 - When he has no hint, he points me to the postmistress, or to sending if my bill is her price or less.
 
@@ -44,15 +55,15 @@
 - A round is won by sending for less than the clerk's price, and a tie isn't a win. It can be sent again, and the lowest bill counts.
 - A round is helped once she has shown me a step or her codebook, and stays so through undo, wipe and changes of round.
 - A bill that's sent after that earns two stars at most, or four if it beats her price, and its receipt says that she helped. A receipt from before the help stays as it was.
-- The header counts a helped win apart, as in "won 3 (1 with help)", unless that round was won before the help.
+- The header counts a helped win apart, as in "won 3 (1 with help)", unless that round was won before the help. Beating her price with help is a helped win too.
 - When t or p would make a round helped, it only warns me. The same key goes ahead if it's the very next one.
 - Once I've sent a round unaided at her price or less, t and p are free there, with no warning.
 
 ### The screen and the sitting
 - Every bracket is closed before the next opens. Of occurrences that overlap, the one at the cursor has the brackets, or else the leftmost, and the others only have their color.
 - From 40 columns up, all three prices and "? rules" are whole at the desk. Below 80 columns the legend has a third row, and the prices take a second if they need it.
-- Closing a codebook goes back to where I opened it, which is the desk or the receipt.
-- The status rows at my desk are never blank. On a plain word, they say what I can do next.
+- Closing a codebook, with Esc, c or p, goes back to where I opened it, which is the desk or the receipt.
+- The status rows at my desk are never blank. On a plain word, they say what I can do next, and on a code tile they name x, o, < and >.
 - Messages grow from four sentences to ten over the first six rounds, and the rounds never end. Any round can be skipped or gone back to.
 - Every key counts, however soon it follows Esc. So Alt with a letter is Esc and then that letter.
 - Nothing is saved. Quitting with q asks first if a round that isn't won has codes in it, and Ctrl-C never asks.
