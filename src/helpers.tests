@@ -1,5 +1,5 @@
 // Ways to write telegrams down in tests, and to make changes to them.
-import ./telegram { Move, Place, Telegram, is_clear_of }
+import ./telegram { Move, Place, Side, Stretch, Telegram, beside, is_clear_of }
 import ./tiles { Tile }
 
 pub fn plain(text: Str) -> Telegram { Telegram(text.words().map(word => "{word}")) }
@@ -26,6 +26,7 @@ pub type Step =
   | encode(line: u8, start: u8, size: u8, skipped: u8)
   | spell_out(line: u8, start: u8)
   | strike(line: u8)
+  | stretch(use: u8, Side)
 
 pub fn take_step(edit telegram: Telegram, step: Step) {
   lines = telegram.lines()
@@ -56,7 +57,25 @@ pub fn take_step(edit telegram: Telegram, step: Step) {
       }
     }
     :strike(line) => if lines[line % lines.size] is :entry(number) { telegram.strike(number) }
+    :stretch(use, side) => {
+      uses = code_places(telegram)
+      if uses.is_empty() { return }
+
+      stretch = stretch_at(telegram, uses[use % uses.size], side) else return
+      if telegram.obstacle(stretch) is none { _ = telegram.stretch(stretch) }
+    }
   }
+}
+
+pub fn code_places(telegram: Telegram) -> List<Place> {
+  telegram.places().filter(place => telegram.tiles(place.line)[place.start] is :code(_))
+}
+
+// The stretch of the code tile at this place, if it has a tile on that side.
+pub fn stretch_at(telegram: Telegram, place: Place, side: Side) -> Stretch? {
+  row = telegram.tiles(place.line)
+  :code(code) = row[place.start] else panic("that isn't a code tile")
+  Stretch { code, side, neighbor: try beside(row, place.start, side) }
 }
 
 pub type Steps = List<Step> where it.size <= 12

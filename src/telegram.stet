@@ -1,6 +1,6 @@
 // A message, its codebook and their bill. Only this module can change them, and every change has to
 // keep the claims on Telegram.
-part lemmas/telegram
+part stretching, lemmas/telegram
 
 import ./tiles { Code, Tile, meaning, tile_meaning }
 
