@@ -5,9 +5,10 @@ import ./clerk
 import ./lesson { Lesson }
 import ./opinion { Opinion, has_reached }
 import ./telegram {
-  Move, Place, Telegram, code_worth, is_encoded, is_spliced, is_struck, move_saving, price,
+  Move, Obstacle, Place, Side, Stretch, Telegram, beside, code_worth, is_encoded, is_spliced,
+  is_struck, move_saving, price,
 }
-import ./tiles { Tile }
+import ./tiles { Code, Tile }
 
 pub type Direction = back | forward
 
@@ -24,6 +25,7 @@ pub type Action =
   | cancel
   | spell_out
   | strike
+  | stretch(Side)
   | wipe
   | undo
   | redo
@@ -73,7 +75,7 @@ pub fn Desk.new(take telegram: Telegram) -> Desk {
 // `hers` is the postmistress's telegram for the same message.
 pub fn Desk.apply(edit self, action: Action, hers: Telegram) {
   // Looking around, choosing, canceling and asking for advice never cost the player anything.
-  claim if action is not (:confirm | :spell_out | :strike | :wipe | :undo | :redo) {
+  claim if action is not (:confirm | :spell_out | :strike | :stretch(_) | :wipe | :undo | :redo) {
     identical(@telegram, old @telegram)
   }
 
@@ -86,6 +88,7 @@ pub fn Desk.apply(edit self, action: Action, hers: Telegram) {
     :cancel => @cancel()
     :spell_out => @spell_out()
     :strike => @strike()
+    :stretch(side) => @stretch(side)
     :wipe => @wipe()
     :undo => @undo()
     :redo => @redo()
@@ -313,6 +316,61 @@ fn Desk.strike(edit self) {
   @telegram.strike(number)
   @cursor = Place { line: :message, start }
   @notice = "{tiles.code_word(number)} is struck out of the codebook."
+}
+
+// What matters comes first, since a narrow screen cuts off the end.
+fn describe_obstacle(stretch: Stretch, obstacle: Obstacle) -> Text {
+  name = tiles.code_word(stretch.code.number)
+  match obstacle {
+    :own_tile => "{name} can't be stretched over {name}, since no code may contain itself."
+    :stray_tile(line) => {
+      whereabouts: Text = match line {
+        :message => "the message"
+        :entry(outer) => "{tiles.code_word(outer)}'s definition"
+      }
+
+      neighbor = stretch.neighbor.label()
+      "Not every {name} has “{neighbor}” to its {stretch.side.name}. One in {whereabouts} doesn't."
+    }
+    :second_name(outer) => {
+      other = tiles.code_word(outer)
+      "That would leave {other} as just another name for {name}. Strike {other} out first."
+    }
+  }
+}
+
+fn describe_stretch(stretched: Code, saving: Int) -> Text {
+  amount: Text = if saving == 0 { "nothing" } else { "{saving}d" }
+  name = tiles.code_word(stretched.number)
+  "The stretch saves {amount}. {name} now means “{stretched.words.value.join(" ")}”."
+}
+
+// Stretches the code at the cursor over the tile on this side of it.
+fn Desk.stretch(edit self, side: Side) {
+  :code(code) = @tile() else {
+    @notice = "Only a code tile can be stretched."
+    return
+  }
+
+  row = @telegram.tiles(@cursor.line)
+  neighbor = beside(row, @cursor.start, side) else {
+    @notice = "There's no tile to the {side.name} of this {tiles.code_word(code.number)}."
+    return
+  }
+
+  stretch = Stretch { code, side, neighbor }
+  if @telegram.obstacle(stretch) is some(obstacle) {
+    @notice = describe_obstacle(stretch, obstacle)
+    return
+  }
+
+  // The cursor's tile is pulled leftward by each neighbor that goes from before it.
+  earlier = row[..@cursor.start].count(tile => tile.is_code(code.number))
+  start = @cursor.start - earlier - if side is :left { 1 } else { 0 }
+  @remember()
+  saving = @telegram.stretch(stretch)
+  @cursor = Place { line: @cursor.line, start }
+  @notice = describe_stretch(@telegram.entries[code.number].code, saving)
 }
 
 // Strikes out every code.

@@ -1,4 +1,4 @@
-import ./helpers { Steps, played }
+import ./helpers { Steps, code_places, played }
 
 // The action behind the key that the postmistress has named.
 fn named_action(notice: Str) -> Action {
@@ -26,5 +26,47 @@ test "the key that she names takes just the step that she counted on" (
     advice.follow(edit expected, given.hint)
     desk.apply(named_action(desk.notice), hers)
     expect desk.telegram == expected
+  }
+}
+
+// How many words of its line come before the cursor's tile, and how many after it.
+fn Desk.words_around(self) -> (Int, Int) {
+  sizes = @telegram.tiles(@cursor.line).map(tile => {
+    if tile is :code(code) { code.words.value.size } else { 1 }
+  })
+
+  (sizes[..@cursor.start].sum(), sizes[@cursor.start + 1..].sum())
+}
+
+test "any stretch keeps the cursor on its tile, says what it saved, and is undone in one step" (
+  steps: Steps,
+) {
+  set_time_limit(120s)
+  telegram = played(steps)
+  for place in code_places(telegram) {
+    for side in Side.all {
+      var desk = Desk { telegram, cursor: place }
+      before = copy desk
+      desk.apply(:stretch(side), telegram)
+      if desk.telegram == telegram {
+        expect not desk.notice.is_empty() and not desk.notice.contains("saves")
+        expect Desk { ..desk, notice: "" } == before
+        continue
+      }
+
+      saved = telegram.bill() - desk.telegram.bill()
+      expect desk.notice.contains(
+        if saved == 0 { Text("saves nothing.") } else { "saves {saved}d." }
+      )
+      expect desk.cursor.line == place.line and desk.tile().label() == before.tile().label()
+      (now, then) = (desk.words_around(), before.words_around())
+      expect if side is :left { now.1 == then.1 } else { now.0 == then.0 }
+
+      after = copy desk
+      desk.apply(:undo, telegram)
+      expect desk.telegram == telegram and desk.cursor == place and desk.past.is_empty()
+      desk.apply(:redo, telegram)
+      expect desk == after
+    }
   }
 }

@@ -66,7 +66,7 @@ test "Esc cancels a move even if the next key comes right behind it" {
 // Every key that the game has, but for Esc and those that quit.
 const other_keys: [Str] = [
   "\x1b[A", "\x1b[B", "\x1b[C", "\x1b[D", "\x1b[H", "\x1b[F", "\t", "\r", " ", "h", "o", "x", "u",
-  "r", "w", "s", "n", "b", "c", "p", "?", "a", "t",
+  "r", "w", "s", "n", "b", "c", "p", "?", "a", "t", "<", ">",
 ]
 
 // Esc is drawn often, since its byte also begins other keys.

@@ -133,6 +133,8 @@ fn browsing(edit app: App) {
   if ui.is_pressed(:char('t')) { app.ask_for_lesson() }
   if ui.is_pressed(:char('o')) { app.act(:spell_out) }
   if ui.is_pressed(:char('x')) { app.act(:strike) }
+  if ui.is_pressed(:char('<')) { app.act(:stretch(:left)) }
+  if ui.is_pressed(:char('>')) { app.act(:stretch(:right)) }
   if ui.is_pressed(:char('w')) { app.act(:wipe) }
   if ui.is_pressed(:char('u')) { app.act(:undo) }
   if ui.is_pressed(:char('r')) { app.act(:redo) }

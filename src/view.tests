@@ -618,36 +618,204 @@ test "at 40 columns, her warning and the key, the quote and the count of a step 
     .contains("Press x to strike out BADGER. It costs 3d. 3 steps are left")
 }
 
-table Press   | keys: Text {
-  up          | up
-  down        | down
-  left        | left
-  right       | right
-  far_right   | right.repeat(5)
-  home        | home
-  end         | end
-  tab         | "\t"
-  space       | " "
-  enter       | "\r"
-  escape      | escape
-  short_run   | " " + right + " "
-  short_code  | " " + right + " \r"
-  take_hint   | "h\r"
-  hint        | "h"
-  opinion     | "a"
-  teach       | "t"
-  take_step   | "tt\r"
-  open        | "o"
-  strike      | "x"
-  undo        | "u"
-  redo        | "r"
-  wipe        | "w"
-  send        | "s"
-  next        | "n"
-  back        | "b"
-  clerks_book | "c"
-  record_book | "p"
-  help        | "?"
+fn Game.telegram(self) -> Telegram { @app.round().desk.telegram }
+
+// Puts the cursor on a tile of the message, counting from 0 among those with this label.
+fn Game.go_to(edit self, label: Str, nth: Size = 0) {
+  if @app.round().desk.cursor.line is :entry(_) { @press("\t") }
+  message = @telegram().message
+  starts = List.filled_by(message.size, at => at).filter(start => message[start].label() == label)
+  expect @lit_after(home + right.repeat(starts[nth])) == label
+}
+
+// Codes a phrase of the message in all of its places.
+fn Game.code(edit self, phrase: Str) {
+  run = helpers.run_of(phrase)
+  @press(coding(@telegram().occurrences(run)[0].start, run.size))
+}
+
+// Presses a key that can't make a stretch, and returns the reason that's given.
+fn Game.refusal_of(edit self, key: Str) -> Text {
+  var before = copy @app.round().desk
+  said = status_on(@screen_after(key))
+  before.notice = @app.round().desk.notice
+  expect @app.round().desk == before
+  said
+}
+
+test "> stretches a code that stopped a word short, in one step for undo and redo" {
+  var game = Game()
+  game.code("the new curate has tried to")
+  game.go_to("ACORN", 1)
+  short = game.screen_after("")
+  expect short.contains("Your bill 50d")
+  screen = game.screen_after(">")
+  expect status_on(screen)
+    == "The stretch saves 2d. ACORN now means “the new curate has tried to sell”."
+  expect screen.contains("Your bill 48d")
+  (message, codebook) = written(game.telegram()).cut_text("; ")
+  expect not message.contains("sell") and codebook == "ACORN = the new curate has tried to sell"
+
+  stretched = game.telegram()
+  expect game.screen_after("u") == short
+  expect game.bill_after("r") == 48 and game.telegram() == stretched
+}
+
+test "the cursor stays on its code tile, through stretches to either side and their undoing" {
+  var game = Game(), whole = Game()
+  game.code("curate has")
+  game.go_to("ACORN", 2)
+  before = copy game.app.round().desk
+  expect before.telegram.bill() == 58
+  for (key, bill) in [("<", 56), ("<", 54), (">", 52), (">", 50), (">", 48)] {
+    expect game.bill_after(key) == bill and game.lit_after("") == "ACORN"
+    expect game.telegram().message.find_last_where(tile => tile.is_code(0))
+      == game.app.round().desk.cursor.start
+  }
+
+  whole.code("the new curate has tried to sell")
+  expect game.telegram() == whole.telegram()
+  game.press("uuuuu")
+  expect game.telegram() == before.telegram and game.app.round().desk.cursor == before.cursor
+}
+
+test "a code that's stretched over another is listed below it" {
+  var game = Game()
+  game.code("the new curate")
+  game.code("has tried to sell")
+  expect game.bill_after("") == 52
+  game.go_to("ACORN")
+  screen = game.screen_after(">")
+  expect screen.contains("Your bill 50d") and screen.contains("1× wastes 2d")
+  expect status_on(screen).ends_with("ACORN now means “the new curate has tried to sell”.")
+  game.session.resize((1500, 40))
+  expect tiles_on(game.screen_after(""))
+    .ends_with("; BADGER = has tried to sell; ACORN = the new curate BADGER")
+  expect game.bill_after("\tx") == 48
+}
+
+test "in a definition, it's the code at the cursor that's stretched" {
+  var game = Game()
+  game.code("the prize marrow yet again STOP")
+  game.code("yet again")
+  expect game.bill_after("") == 56 and game.lit_after("\t" + right.repeat(5)) == "BADGER"
+  expect status_on(game.screen_after(">"))
+    == "The stretch saves 1d. BADGER now means “yet again STOP”."
+  expect written(game.telegram())
+    .ends_with("; BADGER = yet again STOP; ACORN = the prize marrow BADGER")
+  expect game.bill_after("") == 55
+  expect game.refusal_of(">") == "There's no tile to the right of this BADGER."
+  expect game.bill_after("u") == 56
+}
+
+test "a stretch needs a code and a tile beside it, and may save nothing" {
+  var game = Game()
+  expect game.refusal_of(each("<", ">")) == "Only a code tile can be stretched."
+  game.code("dear child")
+  expect game.bill_after("") == 60
+  expect game.refusal_of("<") == "There's no tile to the left of this ACORN."
+  expect status_on(game.screen_after(">"))
+    == "The stretch saves nothing. ACORN now means “dear child STOP”."
+  expect game.bill_after("") == 60
+}
+
+test "a stretch clears her marks, and costs no star" {
+  var game = Game()
+  game.code("the new curate has tried to")
+  expect marked(game.screen_after("a"), "✗") == "ACORN"
+  screen = game.screen_after(">")
+  expect not screen.contains("✗") and not screen.contains("✓")
+  expect marked(game.screen_after("a"), "✓") == "ACORN"
+  game.code("yet again STOP")
+  game.code("the prize marrow")
+  receipt = game.screen_after("s")
+  expect receipt.contains("= 44d") and star_count(receipt) == 3 and receipt.contains("won 1 ·")
+
+  var plain = Game()
+  expect decoded_on(receipt) == decoded_on(plain.screen_after("s"))
+}
+
+// The message on a receipt.
+fn decoded_on(receipt: Str) -> Text {
+  (_, some(rest)) = receipt.cut_text("DEAR CHILD") else panic("there's no message: {receipt}")
+  (middle, some(_)) = rest.cut_text("VEST") else panic("the message has no end: {receipt}")
+  middle
+}
+
+test "< and > do nothing while selecting or ticking, or in a rival's codebook" {
+  var game = Game()
+  game.code("curate has")
+  game.press(
+    each(" ", " " + right, " " + right + " ", "c" + right.repeat(3), "spp" + right.repeat(3))
+  )
+  expect game.app.desk_on_show().tile() is :code(_) or game.app.round().desk.mode is :selecting(_)
+  before = copy game.app
+  screen = game.screen_after("")
+  expect game.screen_after(each("<", ">")) == screen and game.app == before
+}
+
+test "a stretch that's refused says why, and leaves her marks and what can be redone" {
+  var game = Game()
+  game.code("the new curate has tried to sell")
+  game.press("oua")
+  expect game.refusal_of(">")
+    == "Not every ACORN has “your” to its right. One in the message doesn't."
+  expect marked(game.screen_after(""), "✓") == "ACORN" and game.bill_after("r") == 54
+
+  game = Game()
+  game.code("the prize marrow yet again")
+  game.code("yet again")
+  expect game.refusal_of(">")
+    == "Not every BADGER has “STOP” to its right. One in ACORN's definition doesn't."
+
+  game = Game(seed: stuttering_seed)
+  game.press("h\r")
+  expect game.refusal_of(">")
+    == "ACORN can't be stretched over ACORN, since no code may contain itself."
+}
+
+test "a stretch that would leave a second name goes ahead once that code is struck out" {
+  var game = Game()
+  game.code("the new curate")
+  game.press(" " + right + " \r")
+  expect game.lit_after("\t" + right.repeat(3)) == "ACORN"
+  expect game.refusal_of(">")
+    == "That would leave BADGER as just another name for ACORN. Strike BADGER out first."
+  expect game.screen_after("x>").contains("ACORN now means “the new curate has”.")
+}
+
+table Press     | keys: Text {
+  up            | up
+  down          | down
+  left          | left
+  right         | right
+  far_right     | right.repeat(5)
+  home          | home
+  end           | end
+  tab           | "\t"
+  space         | " "
+  enter         | "\r"
+  escape        | escape
+  short_run     | " " + right + " "
+  short_code    | " " + right + " \r"
+  take_hint     | "h\r"
+  hint          | "h"
+  opinion       | "a"
+  teach         | "t"
+  take_step     | "tt\r"
+  open          | "o"
+  strike        | "x"
+  stretch_left  | "<"
+  stretch_right | ">"
+  undo          | "u"
+  redo          | "r"
+  wipe          | "w"
+  send          | "s"
+  next          | "n"
+  back          | "b"
+  clerks_book   | "c"
+  record_book   | "p"
+  help          | "?"
 }
 
 type Presses = List<Press> where it.size <= 40
@@ -680,6 +848,7 @@ type Errand =
   | take_hint
   | open
   | strike
+  | stretch
   | wipe
   | undo
   | redo
@@ -740,6 +909,12 @@ fn Game.run_errand(edit self, errand: Errand, pick: u8) {
       screen = @screen_after(if pick % 2 == 1 { "\t" } else { escape })
       if screen.contains("x strikes it out") { @expect_saving("x", -quoted_saving(screen)) }
     }
+    :stretch => {
+      before = counted_bill(@telegram())
+      screen = @screen_after(if pick % 2 == 0 { "<" } else { ">" })
+      saving = if screen.contains("The stretch saves") { quoted_saving(screen) } else { 0 }
+      expect counted_bill(@telegram()) == before - saving
+    }
     :open => _ = @press("o")
     :wipe => _ = @press("w")
     :undo => _ = @press("u")
@@ -771,7 +946,7 @@ test "prices and quotes on the screen are true, and each round keeps its own wor
       }
       :redo => if work.future.pop() is some(later) { work.past.push(replace(edit work.now, later)) }
       :next | :back | :send => {}
-      :short_code | :long_code | :take_hint | :open | :strike | :wipe => {
+      :short_code | :long_code | :take_hint | :open | :strike | :stretch | :wipe => {
         changed = if errand is :wipe { round.puzzle.plain } else { round.desk.telegram }
         if changed != work.now {
           work.past.push(replace(edit work.now, changed))
