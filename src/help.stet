@@ -12,10 +12,10 @@ const keys: [(Str, Str)] = [
   ("Space", "start a run, end it, and tick or untick its places. Esc cancels"),
   ("Enter", "replace the ticked places. A run that matches an entry reuses it"),
   ("o x", "open one code tile, or strike a code out everywhere"),
+  ("< >", "stretch a code left or right, over a tile that's always beside it"),
   ("u r w", "undo, redo, or wipe the form clean"),
-  ("s", "send the telegram. You can try again as often as you like"),
-  ("n b", "go to the next telegram or back. Your work is kept till you quit"),
-  ("q", "quit"),
+  ("s n b", "send the telegram, as often as you like, or go to the next or back"),
+  ("q", "quit. Until then, your work on every telegram is kept"),
   ("h", "ask the clerk for a hint, which is free"),
   ("a", "ask the postmistress which codes to keep ✓ or strike ✗, also free"),
   ("t", "have her teach you one step toward her codebook"),

@@ -30,7 +30,7 @@ fn browsing(desk: Desk) -> List<Run> {
   }
 
   keys = if desk.tile() is :code(_) {
-    "x strikes it out, and o opens just this tile."
+    "x strikes it out, o opens this tile, < > stretch it."
   } else {
     "x strikes it out."
   }

@@ -341,6 +341,7 @@ test "the rules and all the keys fit on one screen" {
   expect screen.contains("Every tile costs a penny") and screen.contains("q       quit")
   expect screen.contains("a       ask the postmistress")
     and screen.contains("t       have her teach")
+  expect screen.contains("< >     stretch a code left or right")
   expect screen.contains("cost a star") and screen.contains("sent her price unaided.")
   expect game.screen_after(escape).contains("Message 58d")
 }
@@ -641,6 +642,20 @@ fn Game.refusal_of(edit self, key: Str) -> Text {
   before.notice = @app.round().desk.notice
   expect @app.round().desk == before
   said
+}
+
+test "the status rows name both keys on a code tile, and only there" {
+  var game = Game()
+  game.code("the prize marrow yet again STOP")
+  game.code("yet again")
+  expect status_on(game.screen_after(""))
+    == "BADGER wastes 1d. x strikes it out, o opens this tile, < > stretch it. BADGER means “yet again”."
+  expect not game.screen_after(right).contains("< >")
+    and not game.screen_after("\t").contains("< >")
+  expect game.screen_after(right.repeat(5)).contains("< > stretch")
+  game.session.resize((40, 24))
+  expect game.screen_after("").contains("< > stretch")
+  expect not game.screen_after("c" + right.repeat(3)).contains("< >")
 }
 
 test "> stretches a code that stopped a word short, in one step for undo and redo" {
