@@ -6,7 +6,7 @@ import ./lesson { Lesson }
 import ./opinion { Opinion, has_reached }
 import ./telegram {
   Move, Obstacle, Place, Side, Stretch, Telegram, beside, code_worth, is_encoded, is_spliced,
-  is_struck, move_saving, price,
+  is_stretched, is_struck, can_stretch, move_saving, price,
 }
 import ./tiles { Code, Tile }
 
@@ -38,6 +38,10 @@ pub type Mode =
   | choosing(Choice)
 
 type Snapshot { telegram: Telegram, cursor: Place }
+
+spec fn is_snapshot_of(snapshot: Frozen<Snapshot>, desk: Desk) -> Bool {
+  identical(snapshot.telegram, desk.telegram) and snapshot.cursor == desk.cursor
+}
 
 // Whether the choice is among all the occurrences of its run in this telegram, and nothing else.
 spec fn is_choice_in(telegram: Telegram, choice: Choice) -> Bool {
@@ -223,6 +227,13 @@ fn Desk.restore(edit self, snapshot: Frozen<Snapshot>) {
 }
 
 fn Desk.undo(edit self) {
+  claim if (old @past).last() is some(earlier) {
+    is_snapshot_of(earlier, self)
+      and identical(@past[..], (old @past)[..(old @past).size - 1])
+      and @future.last() is some(later)
+      and is_snapshot_of(later, old self)
+  }
+
   earlier = @past.pop() else {
     @notice = "There's nothing to undo."
     return
@@ -233,6 +244,8 @@ fn Desk.undo(edit self) {
 }
 
 fn Desk.redo(edit self) {
+  claim if (old @future).last() is some(later) { is_snapshot_of(later, self) }
+
   later = @future.pop() else {
     @notice = "There's nothing to redo."
     return
@@ -345,8 +358,34 @@ fn describe_stretch(stretched: Code, saving: Int) -> Text {
   "The stretch saves {amount}. {name} now means “{stretched.words.value.join(" ")}”."
 }
 
+// The stretch at the cursor, if it can be made.
+spec fn stretch_on_offer(desk: Desk, side: Side) -> Stretch? {
+  row = desk.telegram.tiles(desk.cursor.line)
+  :code(code) = row[desk.cursor.start] else return none
+  neighbor = try row.get(desk.cursor.start + if side is :left { -1 } else { 1 })
+  stretch = Stretch { code, side, neighbor }
+  if can_stretch(desk.telegram, stretch) { stretch } else { none }
+}
+
 // Stretches the code at the cursor over the tile on this side of it.
 fn Desk.stretch(edit self, side: Side) {
+  claim if stretch_on_offer(old self, side) is some(stretch) {
+    is_stretched(old @telegram, @telegram, stretch)
+      and price(@telegram) <= price(old @telegram)
+      and @notice == describe_stretch(
+        @telegram.entries[stretch.code.number].code,
+        price(old @telegram) - price(@telegram),
+      )
+  } else {
+    identical(self, Desk { ..old self, notice: @notice })
+  }
+
+  claim if stretch_on_offer(old self, side) is not none {
+    @past.last() is some(earlier)
+      and is_snapshot_of(earlier, old self)
+      and identical(@past[..@past.size - 1], (old @past)[..])
+  }
+
   :code(code) = @tile() else {
     @notice = "Only a code tile can be stretched."
     return
@@ -371,6 +410,28 @@ fn Desk.stretch(edit self, side: Side) {
   saving = @telegram.stretch(stretch)
   @cursor = Place { line: @cursor.line, start }
   @notice = describe_stretch(@telegram.entries[code.number].code, saving)
+}
+
+// One undo after a stretch brings back the telegram, the cursor and the earlier history, and one
+// redo the stretch.
+pub fn stretch_is_one_step(before: Desk, side: Side) -> ProofOnly<Bool> {
+  claim result
+
+  var desk = copy before
+  desk.stretch(side)
+  after = copy desk
+  desk.undo()
+  undone = copy desk
+  desk.redo()
+  proof_only(
+    if stretch_on_offer(before, side) is not none {
+      identical(undone.telegram, before.telegram)
+        and undone.cursor == before.cursor
+        and identical(undone.past, before.past)
+        and identical(desk.telegram, after.telegram)
+        and desk.cursor == after.cursor
+    }
+  )
 }
 
 // Strikes out every code.
