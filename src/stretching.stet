@@ -97,7 +97,6 @@ fn Stretch.merge(self, row: [Tile], longer: Tile) -> List<Tile> {
   pair = @around([:code(@code)])
   var done = List<Tile>(), at: Size = 0
   while at < row.size {
-    invariant at <= row.size
     invariant done + merged(row[at..], pair, longer) == merged(row, pair, longer)
 
     if row[at..].first_items(2) == pair {

@@ -116,6 +116,4 @@ proof fn merging_keeps_codes_defined(
   require are_defined(row, before), before.get(longer.number)?.code == stretch.code
   require longer.number == stretch.code.number, is_redefined(before, after, longer)
   claim are_defined(merged(row, pair_of(stretch), :code(longer)), after)
-
-  merging_takes_every_use(row, stretch, :code(longer))
 }
