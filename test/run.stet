@@ -36,6 +36,14 @@ fn main() {
     wait_for(terminal, edit screen, "No. {number} ")
   }
 
+  // The greeting comes only once, so its code can be stretched over the whole message.
+  terminal.add((" \x1b[C \r" + ">".repeat(250)).bytes)
+  wait_for(terminal, edit screen, "no tile to the right")
+  wait_for(terminal, edit screen, "Message 1d")
+  terminal.add("u".repeat(250).bytes)
+  wait_for(terminal, edit screen, "nothing to undo")
+  wait_for(terminal, edit screen, "Codebook 0d")
+
   // Her steps from the plain message all make codes, so Enter takes each. Once she has none
   // left, Enter starts a run, and Esc cancels that.
   terminal.add("att".bytes)

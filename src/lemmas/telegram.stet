@@ -1,4 +1,4 @@
-// Lemmas about what a move does to a line.
+// Lemmas about what a move, a strike or a stretch does to a line.
 part of telegram
 
 // Tiles are copied until a place begins.
