@@ -18,6 +18,10 @@ Every tile costs a penny (1d). An entry in the codebook costs 1d for its code wo
 
 **h** asks the clerk for a hint, **c** shows his codebook, **u** undoes, **x** strikes a code out and **q** quits. The clerk always grabs the biggest saving first, so his hints from the start only get you a tie. The postmistress looks ahead, and has a lower price for every message. With `--seed 1`, he pays 45d for the first message. Coding "the new curate has tried to sell", "yet again STOP" and "the prize marrow" brings it to 44d.
 
+### Stretching a code
+
+If a code stops a word short, put the cursor on one of its tiles and press **>** to stretch it over the tile to its right, or **<** for the tile to its left. That tile joins the definition, and goes from beside each of the code's tiles, so they all need to have it there. The status rows say what that saved, or why it can't be done. A stretch is one step for **u** and **r**, and costs no star. The clerk and the postmistress never suggest one.
+
 ### Help from the postmistress
 
 - **a** asks her opinion, which is free. She marks each of your codes ✓ to keep or ✗ to strike, and says how many of her phrases you lack.
@@ -39,6 +43,9 @@ These are about the game's state. What's drawn from it, and which key does what,
 - Moving, selecting, ticking, canceling and asking for a hint, an opinion or a step never change your telegram.
 - If any places are ticked, confirming them is never refused. It replaces just those, and leaves every other tile and code as it was.
 - Opening a code tile changes only that tile. Striking a code out spells it out everywhere, and leaves the other codes in the book.
+- A stretch is made just when the cursor is on a code, each of that code's tiles has the same tile on that side, that tile isn't the code itself, and no definition is just those two. Otherwise only the notice changes.
+- A stretch moves that tile into the definition, and leaves every other tile and code word as it was. It never raises the bill, and the amount that its notice is written from is exactly what came off.
+- One undo after a stretch brings back the telegram, the cursor and the earlier steps to undo, and one redo brings back the stretch.
 - The places in a hint never overlap. Asking for one ticks just its places, or goes to the code that it says to strike out. Confirming or striking then takes exactly its stated saving, at least a penny, off the bill.
 - The clerk's and the postmistress's codebooks are for the same message as yours. The one that you open is that rival's for this round, and can't be changed.
 - Her marks say to keep just the codes that stand for one of her phrases, and of several for the same words, the one whose code word is earliest in the series ACORN, BADGER and so on. They're always right for the telegram that's on your desk.
@@ -59,7 +66,8 @@ The proofs are about steps that finish, and don't rule out a crash.
 - How many phrases she says you lack, that the code she keeps is the highest in the list, and that her marks stay until the telegram changes.
 - Which key gets a warning, the stars, and the header's count of wins with help. The warnings and the count are compared with a plain ledger, in random sittings.
 - That a suitable message is found. It usually takes under a fifth of a second, but a long one can take about a second.
-- That a selection leads to a choice of places and which of them start out ticked, that undo and redo go to the right step, and when a round counts as won.
+- That a selection leads to a choice of places and which of them start out ticked, that undo and redo go to the right step after other changes than a stretch, and when a round counts as won.
+- That the cursor stays on the same code tile through a stretch, and the words of its notice or its refusal. Every stretch of random codebooks is also compared with a plain model.
 - That the cursor stays on a tile. That's also checked at run time, where the tile is read.
 - The screen and the keys, including that the tiles, prices and quotes on the screen are those above. Random games check that on any seed, and across rounds, and that no key is lost in quick typing.
 - That keys stay quick in a long sitting. Tests limit how much each step adds to what's copied for every key.

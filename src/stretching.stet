@@ -141,6 +141,9 @@ pub fn Telegram.stretch(edit self, stretch: Stretch) -> Int {
   proof tiles.meaning_of_join([stretch.neighbor], @entries[number].tiles)
   proof tiles.meaning_of_join(@entries[number].tiles, [stretch.neighbor])
   prove meaning(pair_of(stretch)) == longer.words.value
+
+  // Every tile of the code remembers its words, so every line is written again. Other codes mean
+  // what they did, since the neighbor only moves inside a tile that they already have.
   var entries = Map<Size, Entry>()
   for at, other in @entries.keys() {
     invariant every key: Size { entries.has(key) == @entries.keys()[..at].has(key) }
@@ -153,6 +156,7 @@ pub fn Telegram.stretch(edit self, stretch: Stretch) -> Int {
       }
     }
 
+    // The entries so far have lost a tile for each use of the code, and its own has gained one.
     invariant entries.keys() == @entries.keys()[..at]
     invariant entries.values().sum(made => made.tiles.size)
       == @entries.values()[..at].sum(had => had.tiles.size)
