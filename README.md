@@ -32,39 +32,51 @@ Matching her price earns three stars, and beating it four. After she has shown y
 
 ## What's proved
 
-These are about the game's state. What's drawn from it, and which key does what, are only tested.
+These rules are about the game's state. Which key does what is only tested, and so is all that's on the screen, including the prices, quotes and counts as they're printed. The proofs don't rule out a crash, or a step that never finishes.
+
+### The message and the bill
 
 - After any changes, looking the code tiles up in the codebook gives back the original message, word for word.
 - The telegram on your desk is always for its round's message, through undo, redo, wipe and changes of round. A round keeps its puzzle, and nothing happens to it while you're at another.
 - No code contains itself, directly or through other codes. A definition only contains codes that are above it in the codebook.
-- The bill is a penny for each tile and each code word that's defined. Making, reusing or striking out a code changes it by exactly the amount that's worked out for the quote.
-- A replacement whose places overlap is refused, and one that's refused changes nothing.
-- Whenever you're choosing places, every occurrence of the run is offered, unless it's a whole definition, and those that are ticked never overlap. Ticking one unticks just those that it overlaps.
+- The bill is a penny for each tile and each code word that's defined. Making, reusing or striking out a code changes it by exactly the quoted amount.
+
+### Your moves
+
 - Moving, selecting, ticking, canceling and asking for a hint, an opinion or a step never change your telegram.
+- When you're choosing places, every occurrence of the run is offered, unless it's a whole definition. Ticked places never overlap, and ticking one unticks just those that it overlaps.
 - If any places are ticked, confirming them is never refused. It replaces just those, and leaves every other tile and code as it was.
+- A replacement whose places overlap is refused, and one that's refused changes nothing.
 - Opening a code tile changes only that tile. Striking a code out spells it out everywhere, and leaves the other codes in the book.
-- A stretch is made just when the cursor is on a code, each of that code's tiles has the same tile on that side, that tile isn't the code itself, and no definition is just those two. Otherwise only the notice changes.
-- A stretch moves that tile into the definition, and leaves every other tile and code word as it was. It never raises the bill, and the amount that its notice is written from is exactly what came off.
+- You can stretch the code at the cursor whenever all of its tiles have the same neighbor on that side. The two exceptions are when that neighbor is the code itself, and when another code is defined as just that pair. Any other stretch is refused, and changes nothing.
+- A stretch moves the neighbor into the definition, and leaves every other tile and code word as it was. It never raises the bill, and saves exactly the quoted amount.
 - One undo after a stretch brings back the telegram, the cursor and the earlier steps to undo, and one redo brings back the stretch.
-- The places in a hint never overlap. Asking for one ticks just its places, or goes to the code that it says to strike out. Confirming or striking then takes exactly its stated saving, at least a penny, off the bill.
-- The clerk's and the postmistress's codebooks are for the same message as yours. The one that you open is that rival's for this round, and can't be changed.
-- Her marks say to keep just the codes that stand for one of her phrases, and of several for the same words, the one whose code word is earliest in the series ACORN, BADGER and so on. They're always right for the telegram that's on your desk.
-- She has a step for you just when your bill is above her price. Asking for it ticks just its places, or goes to its code or tile, and taking it changes the bill by exactly the amount that's worked out for her quote. That a move of hers is legal is checked on every call.
-- The count that she works out is exactly how many of her steps it takes to reach her price or less. She gets it by taking them on a copy, and it's only tested that they get there.
+
+### The clerk and the postmistress
+
+- Their codebooks are for the same message as yours. The one that you open is that rival's for this round, and can't be changed.
+- Her price is lower than his. That holds because it's checked for every puzzle, and a message that fails is thrown away.
+- The places in his hint never overlap. Asking for one ticks just its places, or goes to the code that it says to strike out. Taking it saves exactly the quoted amount, which is at least a penny.
+- Any marks of hers are for the telegram that's on your desk now. She marks a code to keep if it stands for one of her phrases, and the rest to strike. Of several codes for the same words, she keeps only the first in the series ACORN, BADGER and so on.
+- She has a step for you if your bill is above her price, and none otherwise. That she has found one, and that it's legal, is checked on every call, and the game would crash if not.
+- Asking for her step ticks just its places, or goes to its code or tile. Taking it changes the bill by exactly the quoted amount.
+- Her count of steps is exactly how many of them it takes to reach her price or less. She gets it by taking them on a copy, and it's only tested that they get there.
 - She never has you strike out a code that she'd mark to keep.
+
+### Paying for help
+
+These go by the bills that a round has on record. That sending records the right amount is only tested.
+
 - She shows a step or her codebook only in a round that's marked as helped, or whose lowest unaided bill is her price or less. No round is both.
 - A helped round stays helped. A bill that's sent in it is recorded as helped, and never changes your lowest unaided bill.
-- Her price is lower than his. That holds because it's checked for every puzzle, and a message that fails is thrown away.
-
-The proofs are about steps that finish, and don't rule out a crash.
 
 ## What's only tested
 
 - That a hint is the largest saving to be had by making, reusing or striking out one code, and is given whenever there is one. That's compared with trying every run, after the clerk's moves and after random wasteful ones.
 - That you can reach the postmistress's price by selecting and ticking. A test copies her codebook at the desk, on random puzzles of every level.
 - That her steps always reach her price, that she needs at most one for each of her codes from the plain message, and that the key she names leaves just the telegram that she counted on. Those are tried from random codebooks, on real puzzles and on a message that overlaps itself.
-- How many phrases she says you lack, that the code she keeps is the highest in the list, and that her marks stay until the telegram changes.
-- Which key gets a warning, the stars, and the header's count of wins with help. The warnings and the count are compared with a plain ledger, in random sittings.
+- How many phrases she says you lack, that the code she keeps is the highest in the list, and that her marks appear when you ask and stay until the telegram changes.
+- Which key gets a warning, that an opinion or a stretch costs no star, the stars on a receipt, and the header's count of wins with help. The warnings and the count are compared with a plain ledger, in random sittings.
 - That a suitable message is found. It usually takes under a fifth of a second, but a long one can take about a second.
 - That a selection leads to a choice of places and which of them start out ticked, that undo and redo go to the right step after other changes than a stretch, and when a round counts as won.
 - That the cursor stays on the same code tile through a stretch, and the words of its notice or its refusal. Every stretch of random codebooks is also compared with a plain model.
