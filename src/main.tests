@@ -3,6 +3,7 @@ import sockets { FakeSignals }
 import system { FakeEnv, FakeLog, FakeStdin, FakeStdout }
 import unix { FakeTerminal }
 import extra/tui
+import ./screens { looks_on, standing_out }
 
 with Env = FakeEnv.new(),
   Log = FakeLog.new(),
@@ -45,11 +46,23 @@ test "--seed chooses the messages" {
 }
 
 // The last screen that the program drew, before it gave the terminal back.
-fn last_screen() -> Text {
+fn last_frame() -> tui.Frame {
   (drawn, _) = Stdout.out.cut_bytes("\x1b[?1049l")
   var pane = tui.Pane.new(80, 24, 0)
   _ = pane.push(drawn)
-  pane.frame(0).text()
+  pane.frame(0)
+}
+
+fn last_screen() -> Text { last_frame().text() }
+
+test "on a terminal of 16 colors, no other tile has the cursor's background" {
+  run_as_written()
+  Env.arguments = ["--seed", "1"]
+  Env.vars["TERM"] = each("xterm", "screen", "linux")
+  Stdin.after(1s, "\x1b[C\x1b[C")
+  Stdin.after(2s, "\x03")
+  expect main() == 130
+  expect standing_out(looks_on(last_frame())) == "STOP"
 }
 
 test "Esc cancels a move even if the next key comes right behind it" {

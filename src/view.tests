@@ -1,6 +1,8 @@
 // A Session runs the view with no terminal.
+import colors { ColorSupport }
 import sim
 import ./helpers { written }
+import ./screens { Look, as_shown, looks_on, standing_out }
 import ./telegram { Place, Telegram }
 
 const up = "\x1b[A"
@@ -797,6 +799,34 @@ test "a stretch that would leave a second name goes ahead once that code is stru
   expect game.refusal_of(">")
     == "That would leave BADGER as just another name for ACORN. Strike BADGER out first."
   expect game.screen_after("x>").contains("ACORN now means “the new curate has”.")
+}
+
+fn Game.looks_after(edit self, keys: Str, palette: ColorSupport) -> List<Look> {
+  looks_on(as_shown(@press(keys), palette))
+}
+
+test "with 16 colors, a run that's being selected stands out, as does one of the ticked places" {
+  var game = Game()
+  expect standing_out(game.looks_after(right.repeat(3) + " " + right.repeat(2), :ansi16))
+    == "the new curate"
+  expect standing_out(game.looks_after(" ", :ansi16)) == "the new curate"
+  expect game.screen_after("").contains("3 of 3 ticked.")
+}
+
+test "with 16 colors, the cursor stands out on every tile, and no code looks like a word" {
+  var game = Game()
+  game.press(by_hand + home)
+  telegram = game.telegram()
+  for place in telegram.places() {
+    looks = game.looks_after("", :ansi16)
+    expect standing_out(looks) == telegram.tiles(place.line)[place.start].label()
+    sorts = looks
+      .filter(look => not look.style.reverse)
+      .group_by(look => look.label is "ACORN" | "BADGER" | "COMET")
+    papers = sorts[false].map(word => word.background())
+    expect not sorts[true].any(code => papers.has(code.background()))
+    game.press(right)
+  }
 }
 
 table Press     | keys: Text {
