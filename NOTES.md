@@ -18,6 +18,7 @@
 10. Within a sitting, nothing makes a helped bill count as unaided.
 11. A stretch changes my bill by just what the status rows say.
 12. One undo puts everything that a stretch changed back as it was.
+13. With 256 colors, 16 or none, I can see where the cursor is.
 
 ## Other rules
 ### Codes
@@ -60,6 +61,7 @@
 - Once I've sent a round unaided at her price or less, t and p are free there, with no warning.
 
 ### The screen and the sitting
+- Whatever the cursor is on has a background that no other tile on the board has, or is in reverse video if there are no colors. Plain words are white and gray, and no code or marked place is.
 - Every bracket is closed before the next opens. Of occurrences that overlap, the one at the cursor has the brackets, or else the leftmost, and the others only have their color.
 - From 40 columns up, all three prices and "? rules" are whole at the desk. Below 80 columns the legend has a third row, and the prices take a second if they need it.
 - Closing a codebook, with Esc, c or p, goes back to where I opened it, which is the desk or the receipt.

@@ -8,18 +8,22 @@ import ./tiles { Tile }
 
 pub const muted = Style { dim: true }
 
+// A terminal with 16 colors shows the nearest that it has, and the Linux console has no bright
+// backgrounds. So each kind of tile keeps to hues of its own there: white for words, yellow for the
+// cursor, green for ticked places, cyan for the other places, and red, blue or magenta for codes.
+
 // Neighboring words have different shades, to show where one tile ends.
-const papers: [Color; 2] = [:numbered(230), :numbered(223)]
+const papers: [Color; 2] = [:numbered(255), :numbered(252)]
 
 const inks: [Color; 8] = [
   :numbered(124),
-  :numbered(25),
+  :numbered(26),
   :numbered(90),
-  :numbered(130),
-  :numbered(30),
+  :numbered(166),
+  :numbered(60),
   :numbered(161),
   :numbered(57),
-  :numbered(64),
+  :numbered(95),
 ]
 
 fn code_style(number: Size) -> Style {
@@ -45,7 +49,7 @@ const no_brackets = (' ', ' ')
 
 fn tinted(color: u8) -> Style { Style { color: :numbered(16), background: :numbered(color) } }
 
-fn offered(place: Place, size: Size, style: Style = tinted(153)) -> Mark {
+fn offered(place: Place, size: Size, style: Style = tinted(117)) -> Mark {
   Mark { place, size, style, brackets: ('(', ')') }
 }
 
@@ -65,9 +69,9 @@ fn marks(desk: Desk) -> List<Mark> {
 
   size = choice.run.size
   at_cursor = if choice.is_ticked(desk.cursor) {
-    ticked(desk.cursor, size, lit(46))
+    ticked(desk.cursor, size, lit(154))
   } else {
-    offered(desk.cursor, size, lit(45))
+    offered(desk.cursor, size, lit(214))
   }
 
   others = choice.candidates.filter(place => not choice.is_blocked(place)).map(place => {
