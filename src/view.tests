@@ -637,7 +637,7 @@ fn Game.code(edit self, phrase: Str) {
   @press(coding(@telegram().occurrences(run)[0].start, run.size))
 }
 
-// Presses a key that can't make a stretch, and returns the reason that's given.
+// Presses a key that can't do anything here, and returns the reason that's given.
 fn Game.refusal_of(edit self, key: Str) -> Text {
   var before = copy @app.round().desk
   said = status_on(@screen_after(key))
@@ -734,6 +734,34 @@ test "a stretch needs a code and a tile beside it, and may save nothing" {
   expect status_on(game.screen_after(">"))
     == "The stretch saves nothing. ACORN now means “dear child STOP”."
   expect game.bill_after("") == 60
+}
+
+const no_hint = "“Making, reusing or striking out a code won't save a penny."
+const worth_a_try = "< and > are worth a try. Then try the postmistress, with a or t,”"
+
+test "with no hint to give, the clerk doesn't rule out the stretch that would win" {
+  var game = Game()
+  for phrase in ["the new curate has tried to", "yet again STOP", "the prize marrow"] {
+    game.code(phrase)
+  }
+
+  expect game.bill_after("") == 46
+  expect game.refusal_of("h") == "{no_hint} {worth_a_try} says the clerk, and shrugs."
+  game.go_to("ACORN")
+  expect game.bill_after(">") == 44
+  expect game.refusal_of("h") == "{no_hint} Press s to send it,” says the clerk, and shrugs."
+  expect star_count(game.screen_after("s")) == 3
+}
+
+test "he says the same after his own hints" {
+  var game = Game()
+  for saving in [10, 3] {
+    expect quoted_saving(game.screen_after("h")) == saving
+    game.expect_saving("\r", saving)
+  }
+
+  expect game.bill_after("") == 45
+  expect game.refusal_of("h") == "{no_hint} {worth_a_try} says the clerk, and shrugs."
 }
 
 test "a stretch clears her marks, and costs no star" {
