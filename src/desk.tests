@@ -70,3 +70,51 @@ test "any stretch keeps the cursor on its tile, says what it saved, and is undon
     }
   }
 }
+
+// The changes that one key makes, by the words that the clerk would use. clerk.tests tries every
+// way of making and reusing a code.
+const changes: [(Str, Action)] = [
+  ("striking", :strike),
+  ("stretching", :stretch(:left)),
+  ("stretching", :stretch(:right)),
+  ("opening", :spell_out),
+  ("wiping", :wipe),
+]
+
+// What he says won't save a penny. If he names none of the changes, he has ruled them all out.
+fn ruled_out(notice: Str) -> List<Action> {
+  denial = notice.cut_text("save a penny").0.lower_ascii()
+  named = changes.filter(((word, _)) => denial.contains(word))
+  (if named.is_empty() { changes } else { named }).map(((_, action)) => action)
+}
+
+// The clerk has no hint for this telegram, so asking for one only gets his words.
+fn said_of(mine: Telegram, hers: Telegram) -> Text {
+  var desk = Desk(mine)
+  desk.apply(:ask_for_hint, hers)
+  expect Desk { ..desk, notice: "" } == Desk(mine)
+  desk.notice
+}
+
+test "nothing that the clerk rules out saves a penny" (steps: Steps) {
+  set_time_limit(120s)
+  mine = clerk.shorten(played(steps))
+  for action in ruled_out(said_of(mine, mine)) {
+    for cursor in mine.places() {
+      var desk = Desk { telegram: mine, cursor }
+      desk.apply(action, mine)
+      expect desk.telegram.bill() >= mine.bill()
+    }
+  }
+}
+
+test "above her price he points to < and > and then to her, and otherwise to sending" (
+  my_steps: Steps,
+  her_steps: Steps,
+) {
+  set_time_limit(120s)
+  (mine, hers) = (clerk.shorten(played(my_steps)), clerk.shorten(played(her_steps)))
+  said = said_of(mine, hers)
+  pointers = said.words().filter(word => word is "<" | ">" | "postmistress," | "send")
+  expect pointers.join(" ") == if mine.bill() > hers.bill() { "< > postmistress," } else { "send" }
+}
