@@ -36,12 +36,12 @@
 - Every tile of the code, in the message and in definitions, needs that very tile beside it in its own line. The same words coded another way won't do.
 - The status rows say what it saved, which is a penny for each tile of the code but one, and what the code now means. The cursor stays on the same code tile.
 - A stretch is one step for undo and redo, and costs no star. One that can't be made changes nothing, and the status rows say why.
-- The keys do nothing while I'm selecting, ticking or looking at a rival's codebook. Neither rival ever stretches a code.
+- The keys do nothing while I'm selecting, ticking or looking at a rival's codebook. Neither rival ever stretches a code, or sets a stretch up.
 
 ### The clerk
 - A hint is the largest saving from making, reusing or striking out one code. Stretching, undoing, wiping or merging two codes may save more.
 - His hints are free, and his codebook is always on show.
-- When he has no hint, he points me to the postmistress, or to sending if my bill is her price or less.
+- When he has no hint, he says only that making, reusing or striking out a code won't save a penny. If my bill is above her price, he then names < and > as worth a try, whether or not one would save anything, and points me to the postmistress. Otherwise he points to sending.
 
 ### The postmistress
 - a and t work wherever h does, and neither changes my telegram. If my bill is her price or less, they only say that she has nothing to teach me.

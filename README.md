@@ -20,7 +20,7 @@ Every tile costs a penny (1d). An entry in the codebook costs 1d for its code wo
 
 ### Stretching a code
 
-If a code stops a word short, put the cursor on one of its tiles and press **>** to stretch it over the tile to its right, or **<** for the tile to its left. That tile joins the definition, and goes from beside each of the code's tiles, so they all need to have it there. The status rows say what that saved, or why it can't be done. A stretch is one step for **u** and **r**, and costs no star. The clerk and the postmistress never suggest one.
+If a code stops a word short, put the cursor on one of its tiles and press **>** to stretch it over the tile to its right, or **<** for the tile to its left. That tile joins the definition, and goes from beside each of the code's tiles, so they all need to have it there. The status rows say what that saved, or why it can't be done. A stretch is one step for **u** and **r**, and costs no star. The clerk and the postmistress never set one up, so a stretch may still save something when he has no hint.
 
 ### Help from the postmistress
 

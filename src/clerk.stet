@@ -63,7 +63,8 @@ spec fn is_honest(telegram: Telegram, hint: Hint) -> Bool {
   hint.saving > 0 and is_true_quote(telegram, hint)
 }
 
-// The one step that saves most, or none if no step saves anything.
+// The largest saving from making, reusing or striking out one code, or none if that saves nothing.
+// He doesn't look at stretches.
 pub fn hint(telegram: Telegram) -> Hint? {
   claim if result is some(given) { is_honest(telegram, given) }
 

@@ -493,10 +493,10 @@ fn Desk.ask_for_hint(edit self, hers: Telegram) {
     pointer = if has_reached(@telegram, hers) {
       "Press s to send it"
     } else {
-      "Try the postmistress, with a or t"
+      "< and > are worth a try. Then try the postmistress, with a or t"
     }
 
-    @notice = "“No one step will save a penny now. {pointer},” says the clerk, and shrugs."
+    @notice = "“Making, reusing or striking out a code won't save a penny. {pointer},” says the clerk, and shrugs."
     return
   }
 

@@ -461,10 +461,10 @@ test "her codebook is free once her price has been sent unaided, and not just re
 
 test "with no hint to give, the clerk points to the postmistress, or at her price to sending" {
   var game = Game()
-  expect game.screen_after("h\rh\rh").contains("Try the postmistress, with a or t")
+  expect game.screen_after("h\rh\rh").contains("try the postmistress, with a or t")
   screen = game.screen_after("w" + by_hand + "h")
-  expect screen.contains("No one step will save a penny now. Press s to send it")
-  expect not screen.contains("Try the postmistress")
+  expect status_on(screen).contains("won't save a penny. Press s to send it")
+  expect not screen.contains("postmistress")
 }
 
 test "the legend at the desk has all of its keys, from 64 columns up" {
