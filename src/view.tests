@@ -725,6 +725,26 @@ test "in a definition, it's the code at the cursor that's stretched" {
   expect game.bill_after("u") == 56
 }
 
+test "in a definition, the status rows name the code to strike out and the code to stretch" {
+  var game = Game()
+  game.code("the prize marrow yet again STOP")
+  game.code("yet again")
+  expect game.bill_after("") == 56
+  expect status_on(game.screen_after("\t" + down + end + left))
+    == "ACORN saves 2d. x strikes out ACORN, o opens this tile, < > stretch BADGER. BADGER means “yet again”."
+  expect game.bill_after(">") == 55
+  expect game.bill_after("ux") == 58
+  expect written(game.telegram()).cut_text("; ").1 == "BADGER = yet again"
+}
+
+test "the meaning is still shown if those two names don't fit in one row" {
+  var game = Game()
+  game.code("yet again")
+  game.press(" " + right + " \r")
+  expect status_on(game.screen_after("\t" + down + home))
+    == "BADGER saves nothing. x strikes out BADGER, o opens this tile, < > stretch ACORN. ACORN means “yet again”."
+}
+
 test "a stretch needs a code and a tile beside it, and may save nothing" {
   var game = Game()
   expect game.refusal_of(each("<", ">")) == "Only a code tile can be stretched."
