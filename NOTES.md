@@ -19,6 +19,7 @@
 11. A stretch changes my bill by just what the status rows say.
 12. One undo puts everything that a stretch changed back as it was.
 13. With 256 colors, 16 or none, I can see where the cursor is.
+14. When the status rows say that a key acts on a code, that's the code that it acts on.
 
 ## Other rules
 ### Codes
@@ -66,6 +67,7 @@
 - From 40 columns up, all three prices and "? rules" are whole at the desk. Below 80 columns the legend has a third row, and the prices take a second if they need it.
 - Closing a codebook, with Esc, c or p, goes back to where I opened it, which is the desk or the receipt.
 - The status rows at my desk are never blank. On a plain word, they say what I can do next, and on a code tile they name x, o, < and >.
+- On a code tile in a definition, they name the entry as the code that x strikes out, and the tile's own code as the one that < and > stretch. At 80 columns, the meaning of the tile's code is still shown.
 - Messages grow from four sentences to ten over the first six rounds, and the rounds never end. Any round can be skipped or gone back to.
 - Every key counts, however soon it follows Esc. So Alt with a letter is Esc and then that letter.
 - Nothing is saved. Quitting with q asks first if a round that isn't won has codes in it, and Ctrl-C never asks.

@@ -29,18 +29,21 @@ fn browsing(desk: Desk) -> List<Run> {
     return [Run { text }]
   }
 
-  keys = if desk.tile() is :code(_) {
-    "x strikes it out, o opens this tile, < > stretch it."
-  } else {
-    "x strikes it out."
+  name = tiles.code_word(number)
+  keys: Text = match desk.tile() {
+    :word(_) => "x strikes it out.\n"
+    :code(own) if own.number == number => "x strikes it out, o opens this tile, < > stretch it.\n"
+    // This may run into the second row, where a line break would push the meaning out of sight.
+    :code(inner) =>
+      "x strikes out {name}, o opens this tile, < > stretch {tiles.code_word(inner.number)}. "
   }
 
   // The meaning comes last, since a long one may not fit.
   advice: List<Run> = [
-    Run { text: "{tiles.code_word(number)} " },
+    Run { text: "{name} " },
     describe_saving(desk.telegram.worth(number)),
     Run { text: ". " },
-    Run { text: "{keys}\n", style: board.muted },
+    Run { text: keys, style: board.muted },
   ]
   advice + meaning(desk)
 }

@@ -1000,7 +1000,7 @@ fn Game.run_errand(edit self, errand: Errand, pick: u8) {
     }
     :strike => {
       screen = @screen_after(if pick % 2 == 1 { "\t" } else { escape })
-      if screen.contains("x strikes it out") { @expect_saving("x", -quoted_saving(screen)) }
+      if screen.contains("x strikes") { @expect_saving("x", -quoted_saving(screen)) }
     }
     :stretch => {
       before = counted_bill(@telegram())
