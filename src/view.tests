@@ -877,6 +877,36 @@ test "with 16 colors, the cursor stands out on every tile, and no code looks lik
   }
 }
 
+// Presses q, and returns whether the game asked first. If it did, the player stays.
+fn Game.asks_at_q(edit self) -> Bool {
+  is_asked = @screen_after("q").contains("Leave the office?")
+  expect @session.has_quit() == not is_asked
+  if is_asked { @press("n") }
+  is_asked
+}
+
+test "q asks after a wipe, in that round or another" {
+  var game = Game()
+  game.code("the prize marrow")
+  coded = game.telegram()
+  game.press("w")
+  expect game.asks_at_q()
+  expect game.bill_after("u") == 56 and game.telegram() == coded
+  expect game.screen_after("wn").contains("No. 2") and game.asks_at_q()
+}
+
+test "q asks if redo would bring a code back" {
+  var game = Game()
+  game.code("the prize marrow")
+  expect game.bill_after("u") == 58 and game.asks_at_q()
+}
+
+test "q quits at once if there never was a code, or the round is won" {
+  var game = Game()
+  game.press(each(Text("w"), by_hand + "s" + escape + "w"))
+  expect not game.asks_at_q()
+}
+
 table Press     | keys: Text {
   up            | up
   down          | down
