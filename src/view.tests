@@ -1,6 +1,7 @@
 // A Session runs the view with no terminal.
 import colors { ColorSupport }
 import sim
+import ./desk { Action, Desk }
 import ./helpers { written }
 import ./screens { Look, as_shown, looks_on, standing_out }
 import ./telegram { Place, Telegram }
@@ -1083,6 +1084,41 @@ test "prices and quotes on the screen are true, and each round keeps its own wor
     prices = "Your bill {counted_bill(work.now)}d   Clerk {clerks}d   Postmistress {record}d"
     screen = game.screen_after("")
     expect screen.contains(prices) and screen.contains("No. {current + 1} ")
+  }
+}
+
+// Whether any code turns up on the way back through this many changes, or forward again.
+fn can_bring_codes_back(take desk: Desk, changes: Size) -> Bool {
+  for action in List.filled(changes, Action.undo) + List.filled(changes, Action.redo) {
+    if not desk.telegram.entries.is_empty() { return true }
+    desk.apply(action, desk.telegram)
+  }
+
+  not desk.telegram.entries.is_empty()
+}
+
+test "q asks just when a round that isn't won has codes, or could have them back" (
+  starts_with_a_win: Bool,
+  errands: Errands,
+) {
+  set_time_limit(300s)
+  var game = Game(), won = Set<Size>(), at_stake = Set<Size>()
+  if starts_with_a_win {
+    game.press(by_hand + "s" + escape)
+    won.add(0)
+  }
+
+  for (errand, pick) in errands {
+    game.run_errand(errand, pick)
+    (current, round) = (game.app.current, game.app.round())
+    if errand is :send and round.desk.telegram.bill() < round.puzzle.clerks.bill() {
+      won.add(current)
+    }
+
+    at_stake.retain(other => other != current)
+    if can_bring_codes_back(round.desk, errands.size) { at_stake.add(current) }
+    var leaving = Game { app: game.app, session: ui.Session.new((80, 24)) }
+    expect leaving.asks_at_q() == not won.has_all(at_stake)
   }
 }
 
