@@ -20,6 +20,7 @@
 12. One undo puts everything that a stretch changed back as it was.
 13. With 256 colors, 16 or none, I can see where the cursor is.
 14. When the status rows say that a key acts on a code, that's the code that it acts on.
+15. In a round that isn't won, q never throws away codes that I have or could bring back, without asking.
 
 ## Other rules
 ### Codes
@@ -70,4 +71,4 @@
 - On a code tile in a definition, they name the entry as the code that x strikes out, and the tile's own code as the one that < and > stretch. At 80 columns, the meaning of the tile's code is still shown.
 - Messages grow from four sentences to ten over the first six rounds, and the rounds never end. Any round can be skipped or gone back to.
 - Every key counts, however soon it follows Esc. So Alt with a letter is Esc and then that letter.
-- Nothing is saved. Quitting with q asks first if a round that isn't won has codes in it, and Ctrl-C never asks.
+- Nothing is saved. Quitting with q asks first if a round that isn't won has codes in it, or codes that undo or redo could bring back. Otherwise it quits at once, and Ctrl-C never asks.

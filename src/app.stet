@@ -163,7 +163,7 @@ pub fn App.helped_wins(self) -> Int {
 
 // Whether quitting would throw away a codebook that the player is still working on.
 pub fn App.has_unfinished_work(self) -> Bool {
-  @rounds.any(round => not round.is_won() and not round.desk.telegram.entries.is_empty())
+  @rounds.any(round => not round.is_won() and round.desk.has_codes_to_lose())
 }
 
 pub fn App.next_round(edit self) {

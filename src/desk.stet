@@ -255,6 +255,13 @@ fn Desk.redo(edit self) {
   @restore(later)
 }
 
+// Whether there are codes on the form, or any that undo or redo could bring back.
+pub fn Desk.has_codes_to_lose(self) -> Bool {
+  not @telegram.entries.is_empty()
+    or @past.any(earlier => not earlier.telegram.entries.is_empty())
+    or @future.any(later => not later.telegram.entries.is_empty())
+}
+
 // Replaces the ticked occurrences.
 fn Desk.confirm(edit self) {
   // It's never refused, so the panic below can't happen.
