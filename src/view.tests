@@ -878,6 +878,30 @@ test "with 16 colors, the cursor stands out on every tile, and no code looks lik
   }
 }
 
+// These keys go on to the place in the middle of the first stutter, which overlaps two ticked ones.
+const between_ticks = start_of_stutter + " " + right
+
+test "without color, the ticked places that overlap the cursor's still look ticked" {
+  var game = Game(seed: stuttering_seed)
+  looks = game.looks_after(between_ticks, :no_color)
+  words = looks.map(look => look.label)
+  expect words[..11].join(" ") == "dearest STOP do come do come do come do come STOP"
+  expect words.last_items(5).join(" ") == "do come STOP love auntie"
+  for at in [2, 3, 8, 9] {
+    expect looks.last_items(5).all(left_alone => left_alone.style != looks[at].style)
+  }
+
+  expect has_paired_brackets(game.screen_after(""))
+  expect game.bill_after("\r") == 41 and game.telegram().use_count(0) == 4
+}
+
+test "they look like plain words once the cursor's place is ticked instead" {
+  var game = Game(seed: stuttering_seed)
+  looks = game.looks_after(between_ticks + " ", :no_color)
+  for at in [2, 3, 8, 9] { expect looks[at].style == looks[0].style }
+  expect game.bill_after("\r") == 44 and game.telegram().use_count(0) == 3
+}
+
 // Presses q, and returns whether the game asked first. If it did, the player stays.
 fn Game.asks_at_q(edit self) -> Bool {
   is_asked = @screen_after("q").contains("Leave the office?")
