@@ -100,3 +100,25 @@ test "the cursor has a background of its own, and only plain words are gray" (
     for (role, look) in seen(desk, :no_color) { expect look.style.reverse == (role is :cursor) }
   }
 }
+
+test "outside the cursor's place, no tile that Enter would replace looks like one it would leave" (
+  steps: Steps,
+  start: u8,
+  size: u8,
+  ticks: Ticks,
+) {
+  set_time_limit(120s)
+  for desk in desks_while_coding(colorful(steps), start, size, ticks) {
+    for palette in [ColorSupport.no_color, :ansi16, :ansi256, :true_color] {
+      shown = seen(desk, palette)
+      replaced = shown.filter(((role, _)) => role is :ticked).map(((_, look)) => look)
+      for (role, left) in shown {
+        if role is :ticked { continue }
+        expect replaced.all(look => look.style != left.style)
+        if palette is not :no_color {
+          expect replaced.all(look => look.background() != left.background())
+        }
+      }
+    }
+  }
+}
