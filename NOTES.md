@@ -18,7 +18,7 @@
 10. Within a sitting, nothing makes a helped bill count as unaided.
 11. A stretch changes my bill by just what the status rows say.
 12. One undo puts everything that a stretch changed back as it was.
-13. With 256 colors, 16 or none, I can see where the cursor is.
+13. With 256 colors, 16 or none, I can see where the cursor is, and which tiles outside its place Enter will replace.
 14. When the status rows say that a key acts on a code, that's the code that it acts on.
 15. In a round that isn't won, q never throws away codes that I have or could bring back, without asking.
 
@@ -64,7 +64,8 @@
 
 ### The screen and the sitting
 - Whatever the cursor is on has a background that no other tile on the board has, or is in reverse video if there are no colors. Plain words are white and gray, and no code or marked place is.
-- Every bracket is closed before the next opens. Of occurrences that overlap, the one at the cursor has the brackets, or else the leftmost, and the others only have their color.
+- Outside the cursor's place, the tiles that Enter would replace are underlined, and no others are. The cursor's own place has square brackets if it's ticked, and round ones if not.
+- Every bracket is closed before the next opens. Of occurrences that overlap, the one at the cursor has the brackets, or else the leftmost, and the others only have their color and any underline.
 - From 40 columns up, all three prices and "? rules" are whole at the desk. Below 80 columns the legend has a third row, and the prices take a second if they need it.
 - Closing a codebook, with Esc, c or p, goes back to where I opened it, which is the desk or the receipt.
 - The status rows at my desk are never blank. On a plain word, they say what I can do next, and on a code tile they name x, o, < and >.

@@ -53,7 +53,11 @@ fn offered(place: Place, size: Size, style: Style = tinted(117)) -> Mark {
   Mark { place, size, style, brackets: ('(', ')') }
 }
 
-fn ticked(place: Place, size: Size, style: Style = tinted(114)) -> Mark {
+// The underline shows on a terminal without colors, even where a place has lost its brackets. The
+// Linux console draws it as cyan text, which has to be bold to be read on green.
+const to_replace = Style { ..tinted(114), underline: true, bold: true }
+
+fn ticked(place: Place, size: Size, style: Style = to_replace) -> Mark {
   Mark { place, size, style, brackets: ('[', ']') }
 }
 
@@ -81,7 +85,7 @@ fn marks(desk: Desk) -> List<Mark> {
   [at_cursor] + others
 }
 
-// Orders the marks from front to back. One that's partly hidden keeps only its color, so that every
+// Orders the marks from front to back. One that's partly hidden keeps only its style, so that every
 // bracket is closed before the next opens.
 fn layered(marked: [Mark]) -> List<Mark> {
   var whole = List<Mark>(), behind = List<Mark>()

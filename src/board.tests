@@ -112,11 +112,12 @@ test "outside the cursor's place, no tile that Enter would replace looks like on
     for palette in [ColorSupport.no_color, :ansi16, :ansi256, :true_color] {
       shown = seen(desk, palette)
       replaced = shown.filter(((role, _)) => role is :ticked).map(((_, look)) => look)
-      for (role, left) in shown {
+      for (role, look) in shown {
+        expect look.style.underline == (role is :ticked)
         if role is :ticked { continue }
-        expect replaced.all(look => look.style != left.style)
+        expect replaced.all(other => other.style != look.style)
         if palette is not :no_color {
-          expect replaced.all(look => look.background() != left.background())
+          expect replaced.all(other => other.background() != look.background())
         }
       }
     }
