@@ -163,6 +163,12 @@ pub fn App.helped_wins(self) -> Int {
 
 // Whether quitting would throw away a codebook that the player is still working on.
 pub fn App.has_unfinished_work(self) -> Bool {
+  claim every round in @rounds {
+    if round.desk.has_codes_to_lose() {
+      result or (round.best is some(bill) and bill < price(round.puzzle.clerks))
+    }
+  }
+
   @rounds.any(round => not round.is_won() and round.desk.has_codes_to_lose())
 }
 

@@ -83,6 +83,12 @@ pub fn Desk.apply(edit self, action: Action, hers: Telegram) {
     identical(@telegram, old @telegram)
   }
 
+  // If there's nothing to lose, no run of undos and redos turns up a code. Nor can they, or a wipe,
+  // hide one.
+  claim if action is :undo | :redo | :wipe {
+    @has_codes_to_lose() == (old self).has_codes_to_lose()
+  }
+
   match action {
     :move_cursor(motion) => @move_cursor(motion)
     :start_selection => @start_selection()
@@ -257,6 +263,8 @@ fn Desk.redo(edit self) {
 
 // Whether there are codes on the form, or any that undo or redo could bring back.
 pub fn Desk.has_codes_to_lose(self) -> Bool {
+  claim if not @telegram.entries.is_empty() { result }
+
   not @telegram.entries.is_empty()
     or @past.any(earlier => not earlier.telegram.entries.is_empty())
     or @future.any(later => not later.telegram.entries.is_empty())
