@@ -1,9 +1,7 @@
 # Notes
 
 ## Open questions about the spec
-- **What if only some of a code's tiles have that tile beside them?** Here the stretch is refused, and the status rows say where one of the others is. Spelling those out instead could cost money, and a stretch is only said to save something or nothing.
-- **What if another code is defined as just this one and that tile?** Here the stretch is refused, since it would leave that code as a mere second name, which no other move may do. Striking that code out first lets it go ahead.
-- **Does undoing a stretch bring the postmistress's marks back?** Here it doesn't, as with any other change, and a asks for them again for free. "Everything that a stretch changed" is taken to be the telegram, its bill and the cursor.
+None.
 
 ## Rules that must always hold
 1. Expanding my code tiles gives back my aunt's message, word for word.
@@ -17,7 +15,7 @@
 9. Each of her steps changes my bill by just what she said.
 10. Within a sitting, nothing makes a helped bill count as unaided.
 11. A stretch changes my bill by just what the status rows say.
-12. One undo puts everything that a stretch changed back as it was.
+12. One undo puts everything that a stretch changed back as it was. That's the telegram, its bill and the cursor, and not the postmistress's marks.
 13. With 256 colors, 16 or none, I can see where the cursor is, and which tiles outside its place Enter will replace.
 14. When the status rows say that a key acts on a code, that's the code that it acts on.
 15. In a round that isn't won, q never throws away codes that I have or could bring back, without asking.
@@ -35,7 +33,8 @@
 ### Stretching
 - On a code tile, > stretches its code over the tile to its right, and < over the tile to its left. In a definition that's the code at the cursor, and not the entry that it's in.
 - That tile, a word or a code, joins that end of the definition, and goes from beside every tile of the code. The code keeps its code word, and no entry is added or removed.
-- Every tile of the code, in the message and in definitions, needs that very tile beside it in its own line. The same words coded another way won't do.
+- Every tile of the code, in the message and in definitions, needs that very tile beside it in its own line. The same words coded another way won't do. If one lacks it, the status rows say where.
+- A stretch is refused if another code is defined as just this one and that tile, until that code is struck out.
 - The status rows say what it saved, which is a penny for each tile of the code but one, and what the code now means. The cursor stays on the same code tile.
 - A stretch is one step for undo and redo, and costs no star. One that can't be made changes nothing, and the status rows say why.
 - The keys do nothing while I'm selecting, ticking or looking at a rival's codebook. Neither rival ever stretches a code, or sets a stretch up.
@@ -57,7 +56,7 @@
 ### Scoring
 - A round is won by sending for less than the clerk's price, and a tie isn't a win. It can be sent again, and the lowest bill counts.
 - A round is helped once she has shown me a step or her codebook, and stays so through undo, wipe and changes of round.
-- A bill that's sent after that earns two stars at most, or four if it beats her price, and its receipt says that she helped. A receipt from before the help stays as it was.
+- A bill that's sent after that earns two stars at most, or four if it beats her price, even by a hint of the clerk's. Its receipt says that she helped. A receipt from before the help stays as it was.
 - The header counts a helped win apart, as in "won 3 (1 with help)", unless that round was won before the help. Beating her price with help is a helped win too.
 - When t or p would make a round helped, it only warns me. The same key goes ahead if it's the very next one.
 - Once I've sent a round unaided at her price or less, t and p are free there, with no warning.
@@ -70,6 +69,7 @@
 - Closing a codebook, with Esc, c or p, goes back to where I opened it, which is the desk or the receipt.
 - The status rows at my desk are never blank. On a plain word, they say what I can do next, and on a code tile they name x, o, < and >.
 - On a code tile in a definition, they name the entry as the code that x strikes out, and the tile's own code as the one that < and > stretch. At 80 columns, the meaning of the tile's code is still shown.
+- A meaning or a notice that doesn't fit in the two status rows is cut off, and ends in "…".
 - Messages grow from four sentences to ten over the first six rounds, and the rounds never end. Any round can be skipped or gone back to.
-- Every key counts, however soon it follows Esc. So Alt with a letter is Esc and then that letter.
+- Every key counts, however soon it follows Esc. So Alt with a letter is Esc and then that letter. The exception is a capital O or [ right behind Esc, which can't be told from the start of an arrow key. Both are lost, and so may be what's typed right behind them.
 - Nothing is saved. Quitting with q asks first if a round that isn't won has codes in it, or codes that undo or redo could bring back. Otherwise it quits at once, and Ctrl-C never asks.

@@ -6,7 +6,9 @@ A word tile puzzle for the terminal. The telegraph office charges a penny a word
     tmp/main             # new messages
     tmp/main --seed 1    # the same messages every time
 
-It's best in a terminal of 80 by 24 or more. Press `?` for the rules and all the keys.
+It's best in a terminal of 80 by 24 or more. It works with 256 colors, 16 or none, and respects `NO_COLOR`. Press `?` for the rules and all the keys.
+
+Esc with a capital O or `[` right behind it can't be told from the start of an arrow key. Both are lost, and so may be what's typed right behind them.
 
 ## How to play
 
@@ -16,7 +18,7 @@ Every tile costs a penny (1d). An entry in the codebook costs 1d for its code wo
 2. Its occurrences are marked. Go through them with the arrows, tick or untick them with **Space**, and press **Enter** to replace the ticked ones. The place at the cursor is in square brackets if it's ticked, and the other ticked places are underlined.
 3. Press **s** to send the telegram, and **Enter** for the next. The first six tend to get longer.
 
-**h** asks the clerk for a hint, **c** shows his codebook, **u** undoes, **x** strikes a code out and **q** quits. The clerk always grabs the biggest saving first, so his hints from the start only get you a tie. The postmistress looks ahead, and has a lower price for every message. With `--seed 1`, he pays 45d for the first message. Coding "the new curate has tried to sell", "yet again STOP" and "the prize marrow" brings it to 44d.
+**h** asks the clerk for a hint, **c** shows his codebook, **u** undoes, **x** strikes a code out and **q** quits. That asks first if a round that you haven't won has codes, or any that undo or redo could bring back. The clerk always grabs the biggest saving first, so his hints from the start only get you a tie. The postmistress looks ahead, and has a lower price for every message. With `--seed 1`, he pays 45d for the first message. Coding "the new curate has tried to sell", "yet again STOP" and "the prize marrow" brings it to 44d.
 
 ### Stretching a code
 
@@ -51,6 +53,7 @@ These rules are about the game's state. Which key does what is only tested, and 
 - You can stretch the code at the cursor whenever all of its tiles have the same neighbor on that side. The two exceptions are when that neighbor is the code itself, and when another code is defined as just that pair. Any other stretch is refused, and changes nothing.
 - A stretch moves the neighbor into the definition, and leaves every other tile and code word as it was. It never raises the bill, and saves exactly the quoted amount.
 - One undo after a stretch brings back the telegram, the cursor and the earlier steps to undo, and one redo brings back the stretch.
+- A round that you haven't sent for less than the clerk's price counts as unfinished if it has codes, or if any run of undos and redos could bring one back. That **q** then asks is only tested.
 
 ### The clerk and the postmistress
 
@@ -58,7 +61,7 @@ These rules are about the game's state. Which key does what is only tested, and 
 - Her price is lower than his. That holds because it's checked for every puzzle, and a message that fails is thrown away.
 - The places in his hint never overlap. Asking for one ticks just its places, or goes to the code that it says to strike out. Taking it saves exactly the quoted amount, which is at least a penny.
 - Any marks of hers are for the telegram that's on your desk now. She marks a code to keep if it stands for one of her phrases, and the rest to strike. Of several codes for the same words, she keeps only the first in the series ACORN, BADGER and so on.
-- She has a step for you if your bill is above her price, and none otherwise. That she has found one, and that it's legal, is checked on every call, and the game would crash if not.
+- She has a step for you if your bill is above her price, and none otherwise. That she has found one, and that it's legal, is checked on every call. If not, the game would report a panic, and that key would do nothing.
 - Asking for her step ticks just its places, or goes to its code or tile. Taking it changes the bill by exactly the quoted amount.
 - Her count of steps is exactly how many of them it takes to reach her price or less. She gets it by taking them on a copy, and it's only tested that they get there.
 - She never has you strike out a code that she'd mark to keep.
@@ -73,6 +76,7 @@ These go by the bills that a round has on record. That sending records the right
 ## What's only tested
 
 - That a hint is the largest saving to be had by making, reusing or striking out one code, and is given whenever there is one. That's compared with trying every run, after the clerk's moves and after random wasteful ones.
+- What the clerk says when he has no hint. Each change that he rules out is tried on random codebooks.
 - That you can reach the postmistress's price by selecting and ticking. A test copies her codebook at the desk, on random puzzles of every level.
 - That her steps always reach her price, that she needs at most one for each of her codes from the plain message, and that the key she names leaves just the telegram that she counted on. Those are tried from random codebooks, on real puzzles and on a message that overlaps itself.
 - How many phrases she says you lack, that the code she keeps is the highest in the list, and that her marks appear when you ask and stay until the telegram changes.
@@ -81,7 +85,10 @@ These go by the bills that a round has on record. That sending records the right
 - That a selection leads to a choice of places and which of them start out ticked, that undo and redo go to the right step after other changes than a stretch, and when a round counts as won.
 - That the cursor stays on the same code tile through a stretch, and the words of its notice or its refusal. Every stretch of random codebooks is also compared with a plain model.
 - That the cursor stays on a tile. That's also checked at run time, where the tile is read.
-- The screen and the keys, including that the tiles, prices and quotes on the screen are those above. Random games check that on any seed, and across rounds, and that no key is lost in quick typing.
+- The screen and the keys, including that the tiles, prices and quotes on the screen are those above. Random games check that on any seed, and across rounds, and that no key is lost in quick typing, other than as above for Esc.
+- That the cursor has a background of its own, or reverse video without colors, and that the tiles which Enter would replace look different from the rest. Random desks are read back from a terminal emulator, with each number of colors.
+- That a key acts on the code that the status rows name for it. That's tried on every tile of random codebooks, and after hints and steps.
+- That **q** asks just when there's unfinished work, in random sittings.
 - That keys stay quick in a long sitting. Tests limit how much each step adds to what's copied for every key.
 
 Nothing says that the postmistress's price is the lowest possible, so you may beat her too.
