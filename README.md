@@ -18,7 +18,7 @@ Every tile costs a penny (1d). An entry in the codebook costs 1d for its code wo
 2. Its occurrences are marked. Go through them with the arrows, tick or untick them with **Space**, and press **Enter** to replace the ticked ones. The place at the cursor is in square brackets if it's ticked, and the other ticked places are underlined.
 3. Press **s** to send the telegram, and **Enter** for the next. The first six tend to get longer.
 
-**h** asks the clerk for a hint, **c** shows his codebook, **u** undoes, **x** strikes a code out and **q** quits. That asks first if a round that you haven't won has codes, or any that undo or redo could bring back. The clerk always grabs the biggest saving first, so his hints from the start only get you a tie. The postmistress looks ahead, and has a lower price for every message. With `--seed 1`, he pays 45d for the first message. Coding "the new curate has tried to sell", "yet again STOP" and "the prize marrow" brings it to 44d.
+**h** asks the clerk for a hint and **c** shows his codebook, both for free. **u** undoes, **x** strikes a code out and **q** quits. That asks first if a round that you haven't won has codes, or any that undo or redo could bring back. The clerk always grabs the biggest saving first, so his hints from the start only get you a tie. The postmistress looks ahead, and has a lower price for every message. With `--seed 1`, he pays 45d for the first message. Coding "the new curate has tried to sell", "yet again STOP" and "the prize marrow" brings it to 44d.
 
 ### Stretching a code
 
