@@ -3,7 +3,10 @@ import colors { ColorSupport }
 import sim
 import ./desk { Action, Desk }
 import ./helpers { written }
-import ./screens { Look, as_shown, looks_on, standing_out }
+import ./screens {
+  Look, as_shown, board_rows, decoded_on, has_paired_brackets, in_one_line, looks_on, marked,
+  quoted_saving, standing_out, star_count, status_on, tiles_on,
+}
 import ./telegram { Place, Telegram }
 
 const up = "\x1b[A"
@@ -215,12 +218,6 @@ test "ticking a place unticks those that it overlaps, and Enter replaces just wh
   expect game.screen_after("").contains("STOP  do  come  ACORN  do  come  do  come  STOP")
 }
 
-// Whether each bracket on the screen is closed by its own kind before the next opens.
-fn has_paired_brackets(screen: Str) -> Bool {
-  brackets = screen.char_list().filter(char => char is '(' | ')' | '[' | ']')
-  brackets.chunks(2).all(pair => pair is ['(', ')'] | ['[', ']'])
-}
-
 // These keys select the first "do come do come".
 const start_of_stutter = right.repeat(2) + " " + right.repeat(3)
 
@@ -236,7 +233,7 @@ test "brackets pair up where occurrences overlap, and every place can still be t
     var looks = List<Text>()
     for _ in 0..2 {
       expect has_paired_brackets(game.screen_after(" "))
-      looks.push(game.lit_after("").words().list().join(" "))
+      looks.push(in_one_line(game.lit_after("")))
     }
 
     expect looks.sorted() == ["(do come do come)", "[do come do come]"]
@@ -380,12 +377,6 @@ test "two short codes beat the clerk's long one, and a dearer try later doesn't 
 // STOP" and "the prize marrow", for the postmistress's 44d.
 const by_hand = coding(3, 7) + coding(7, 3) + coding(11, 3)
 
-// The code words that have this sign beside them, from the top of the codebook down.
-fn marked(screen: Str, sign: Str) -> Text {
-  rows = screen.lines().filter(row => row.starts_with(sign))
-  rows.map(row => row.trim_prefix(sign).trim().cut(' ').0).join(" ")
-}
-
 test "her opinion marks each code, counts the phrases that are lacking, and is free" {
   var game = Game()
   expect game.screen_after("a").contains("You lack 3 of my phrases")
@@ -421,8 +412,6 @@ test "at her price, she has no opinion to give" {
   screen = game.screen_after(by_hand + "a")
   expect screen.contains("nothing to teach") and not screen.contains("✓")
 }
-
-fn star_count(screen: Str) -> Int { screen.count("★") }
 
 test "p is refused before sending, warns after it, and then costs a star" {
   var game = Game()
@@ -478,11 +467,8 @@ test "the legend at the desk has all of its keys, from 64 columns up" {
 test "a narrow header wraps, and keeps the wins with help and the seed" {
   var game = Game((30, 24))
   screen = game.screen_after("spp" + escape + escape + by_hand + "s")
-  expect screen.words().list().join(" ").starts_with("No. 1 · won 1 (1 with help) · seed 1 ")
+  expect in_one_line(screen).starts_with("No. 1 · won 1 (1 with help) · seed 1 ")
 }
-
-// The two rows below the board, on a screen of 24 rows, as one line.
-fn status_on(screen: Str) -> Text { screen.lines()[20..22].join(" ").words().list().join(" ") }
 
 // Takes the step that she has just set up, by the key that she names, and checks it against her
 // quote. Returns how many steps she said were left.
@@ -610,15 +596,8 @@ test "she has a tile opened if it's in the wrong place" {
 test "at 40 columns, her warning and the key, the quote and the count of a step are whole" {
   var game = Game((40, 24))
   game.press("h\rh\r")
-  expect game.screen_after("t")
-    .words()
-    .list()
-    .join(" ")
-    .contains("a star. Press t again to go ahead.")
-  expect game.screen_after("t")
-    .words()
-    .list()
-    .join(" ")
+  expect in_one_line(game.screen_after("t")).contains("a star. Press t again to go ahead.")
+  expect in_one_line(game.screen_after("t"))
     .contains("Press x to strike out BADGER. It costs 3d. 3 steps are left")
 }
 
@@ -799,13 +778,6 @@ test "a stretch clears her marks, and costs no star" {
 
   var plain = Game()
   expect decoded_on(receipt) == decoded_on(plain.screen_after("s"))
-}
-
-// The message on a receipt.
-fn decoded_on(receipt: Str) -> Text {
-  (_, some(rest)) = receipt.cut_text("DEAR CHILD") else panic("there's no message: {receipt}")
-  (middle, some(_)) = rest.cut_text("VEST") else panic("the message has no end: {receipt}")
-  middle
 }
 
 test "< and > do nothing while selecting or ticking, or in a rival's codebook" {
@@ -1009,19 +981,6 @@ type Errands = List<(Errand, u8)> where it.size <= 16
 // Adds the bill up from the labels alone.
 fn counted_bill(telegram: Telegram) -> Int { written(telegram).replace(" =", "").words().count() }
 
-// The saving that's quoted below the board.
-fn quoted_saving(screen: Str) -> Int {
-  status = screen.lines()[20..22].join(" ")
-  if status.contains("saves nothing") { return 0 }
-  for (words, sign) in [("saves ", 1), ("you'll save ", 1), ("wastes ", -1), ("costs ", -1)] {
-    if status.cut_text(words) is (_, some(rest)) {
-      return sign * (rest.cut('d').0.to_int() else panic("a quote has no number: {status}"))
-    }
-  }
-
-  panic("nothing is quoted: {status}")
-}
-
 fn Game.expect_saving(edit self, key: Str, saving: Int) {
   before = counted_bill(@app.round().desk.telegram)
   @press(key)
@@ -1146,24 +1105,6 @@ test "q asks just when a round that isn't won has codes, or could have them back
   }
 }
 
-// Reads the tiles off a screen that's wide enough to have each line in one row, in the form that
-// `written` has.
-fn tiles_on(screen: Str) -> Text {
-  var lines = List<Text>()
-  for row in screen.lines()[2..].filter(row => not row.is_blank()) {
-    if row.starts_with("───") { break }  // The board ends here.
-    if row.starts_with("──") or row.contains("'s telegram, at") { continue }
-
-    // An entry ends with a note, such as "3× saves 10d".
-    words = row.words().list()
-    lines.push(
-      words.first_items(words.find_where(word => word.ends_with("×")) else words.size).join(" ")
-    )
-  }
-
-  lines.join("; ")
-}
-
 test "the board shows just the telegram that's paid for, whether it's the player's or a rival's" (
   seed: u32?,
   errands: Errands,
@@ -1174,11 +1115,15 @@ test "the board shows just the telegram that's paid for, whether it's the player
 
   game.session.resize((1500, 40))
   round = copy game.app.round()
-  expect tiles_on(game.screen_after("")) == written(round.desk.telegram)
+  own = game.screen_after("")
+  expect tiles_on(own) == written(round.desk.telegram)
+
+  // Only the header and a heading come before the tiles, and for a rival the banner.
+  expect board_rows(own)[0] == 3
   for (keys, rivals) in [(Text("c"), round.puzzle.clerks), (escape + "sp", round.puzzle.record)] {
     var screen = game.screen_after(keys)
     if screen.contains("Press p again") { screen = game.screen_after("p") }
-    expect tiles_on(screen) == written(rivals)
+    expect tiles_on(screen) == written(rivals) and board_rows(screen)[0] == 4
     expect screen.contains("telegram, at {counted_bill(rivals)}d")
   }
 }
