@@ -20,6 +20,11 @@ pub fn written(telegram: Telegram) -> Text {
   lines.join("; ")
 }
 
+// Adds the bill up from the labels alone.
+pub fn counted_bill(telegram: Telegram) -> Int {
+  written(telegram).replace(" =", "").words().count()
+}
+
 // Something that a player might do, wisely or not. The numbers choose among whatever the telegram
 // has at that point, and the bits of `skipped` say which occurrences are left unticked.
 pub type Step =

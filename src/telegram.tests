@@ -1,6 +1,6 @@
 import ./helpers {
-  Step, Steps, code_everywhere, code_places, in_entry, in_message, plain, played, run_of,
-  stretch_at, take_step, written,
+  Step, Steps, code_everywhere, code_places, counted_bill, in_entry, in_message, plain, played,
+  run_of, stretch_at, take_step, written,
 }
 
 test "a plain message costs a penny a word, and reads back as it was written" (words: List<Text>) {
@@ -113,7 +113,7 @@ test "after any steps, what's printed decodes to the message and adds up to the 
     take_step(edit telegram, step)
     printed = written(telegram)
     expect decode(printed) == text
-    expect telegram.bill() == printed.replace(" =", "").words().count()
+    expect telegram.bill() == counted_bill(telegram)
   }
 }
 

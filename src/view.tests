@@ -1,37 +1,16 @@
-// A Session runs the view with no terminal.
 import colors { ColorSupport }
 import sim
 import ./desk { Action, Desk }
-import ./helpers { written }
+import ./helpers { counted_bill, written }
+import ./play/game {
+  Game, by_hand, coding, down, end, escape, first_run, home, left, right, start_of_stutter,
+  stuttering_seed, up,
+}
 import ./screens {
   Look, as_shown, board_rows, decoded_on, has_paired_brackets, in_one_line, looks_on, marked,
   quoted_saving, standing_out, star_count, status_on, tiles_on,
 }
 import ./telegram { Place, Telegram }
-
-const up = "\x1b[A"
-const down = "\x1b[B"
-const right = "\x1b[C"
-const left = "\x1b[D"
-const escape = "\x1b"
-const home = "\x1b[H"
-const end = "\x1b[F"
-
-type Game { app: App, session: ui.Session }
-
-fn Game.new(size: (Int, Int) = (80, 24), seed: u32 = 1) -> Game {
-  Game { app: App(seed), session: ui.Session.new(size) }
-}
-
-fn Game.press(edit self, keys: Str) -> ignorable tui.Frame {
-  @session.send_keys(keys, uses_alt: false)
-  edit app = @app
-  @session.render((edit provider) => with ui.View = edit provider { show(edit app) })
-}
-
-fn Game.screen_after(edit self, keys: Str) -> Text { @press(keys).text() }
-
-fn Game.lit_after(edit self, keys: Str) -> Text { ui.highlighted_text(@press(keys)).trim() }
 
 test "the screen shows the message and the three prices" {
   var game = Game()
@@ -78,9 +57,6 @@ test "a small screen scrolls to the cursor" {
   expect game.lit_after(end) == "vest"
 }
 
-// These keys select "the new curate has tried to sell", which comes three times.
-const first_run = right.repeat(3) + " " + right.repeat(6)
-
 test "a run that's being selected shows its other occurrences, and what it would save" {
   var game = Game()
   screen = game.screen_after(first_run)
@@ -105,7 +81,7 @@ test "a run can be selected backward, and Esc changes nothing" {
   var game = Game()
   expect game.lit_after(right + " " + left) == "[dear  child]"
   expect game.lit_after(" " + escape) == "dear"
-  expect game.app.round().desk.telegram == game.app.round().puzzle.plain
+  expect game.telegram() == game.puzzle().plain
 }
 
 test "it says why one tile, no places or a code's own definition won't do" {
@@ -124,11 +100,6 @@ test "selecting a whole definition offers the other places for its code" {
   expect game.screen_after("\r").contains("Your bill 48d")
 }
 
-fn Game.bill_after(edit self, keys: Str) -> Int {
-  @press(keys)
-  @app.round().desk.telegram.bill()
-}
-
 test "o opens one code tile, and x strikes the code out everywhere" {
   var game = Game()
   screen = game.screen_after(first_run + " " + right + "\r")
@@ -137,8 +108,7 @@ test "o opens one code tile, and x strikes the code out everywhere" {
   expect game.bill_after("o") == 54 and game.lit_after("") == "the"
   expect game.screen_after("o").contains("Only a code tile can be opened.")
   expect game.bill_after("x") == 54
-  expect game.bill_after("ux") == 58
-    and game.app.round().desk.telegram == game.app.round().puzzle.plain
+  expect game.bill_after("ux") == 58 and game.telegram() == game.puzzle().plain
   expect game.lit_after(left) == "bad"
   expect game.bill_after("u\tx") == 58
 }
@@ -162,12 +132,12 @@ test "each hint saves what the clerk says, and taking them all comes to his pric
   var game = Game(), bill = 58
   while game.screen_after("h").cut_text("you'll save ") is (_, some(rest)) {
     quoted = rest.cut('d').0.to_int() else panic("the hint has no number")
-    expect game.bill_after(if game.app.round().desk.mode is :choosing(_) { "\r" } else { "x" })
+    expect game.bill_after(if game.desk().mode is :choosing(_) { "\r" } else { "x" })
       == bill - quoted
     bill -= quoted
   }
 
-  expect bill == 45 and game.app.round().desk.telegram == game.app.round().puzzle.clerks
+  expect bill == 45 and game.telegram() == game.puzzle().clerks
 }
 
 test "a hint may be to strike out a code" {
@@ -177,9 +147,6 @@ test "a hint may be to strike out a code" {
   expect game.screen_after("h").contains("with x, and you'll save 2d")
   expect game.bill_after("x") == 45
 }
-
-// The first message of this seed says "do come" four times running, and later five times.
-const stuttering_seed: u32 = 6
 
 // These keys select the middle "do come do come" of the first stutter, which overlaps both others.
 const middle_of_stutter = right.repeat(4) + " " + right.repeat(3)
@@ -218,9 +185,6 @@ test "ticking a place unticks those that it overlaps, and Enter replaces just wh
   expect game.screen_after("").contains("STOP  do  come  ACORN  do  come  do  come  STOP")
 }
 
-// These keys select the first "do come do come".
-const start_of_stutter = right.repeat(2) + " " + right.repeat(3)
-
 test "brackets pair up where occurrences overlap, and every place can still be ticked" {
   var game = Game(seed: stuttering_seed)
   selected = game.screen_after(start_of_stutter)
@@ -229,7 +193,7 @@ test "brackets pair up where occurrences overlap, and every place can still be t
 
   var visited = List<Place>()
   for _ in 0..7 {
-    visited.push_unique(game.app.round().desk.cursor)
+    visited.push_unique(game.desk().cursor)
     var looks = List<Text>()
     for _ in 0..2 {
       expect has_paired_brackets(game.screen_after(" "))
@@ -247,12 +211,12 @@ type Ticks = List<Bool> where it.size <= 12
 
 test "brackets pair up for any run in a stutter, whatever is ticked" (
   start: u8,
-  stretch: u8,
+  extra_tiles: u8,
   ticks: Ticks,
 ) {
   set_time_limit(120s)
   var game = Game(seed: stuttering_seed)
-  keys = right.repeat(start % 10) + " " + right.repeat(1 + stretch % 6)
+  keys = right.repeat(start % 10) + " " + right.repeat(1 + extra_tiles % 6)
   expect has_paired_brackets(game.screen_after(keys))
   game.press(" ")
   for is_toggled in ticks {
@@ -354,17 +318,9 @@ test "quitting asks first if there's unfinished work" {
   expect game.session.has_quit()
 }
 
-// Moves the cursor from the start of the message to a tile, and codes a run there.
-fn coding(start: Int, size: Int) -> Text {
-  home + right.repeat(start) + " " + right.repeat(size - 1) + " \r"
-}
-
 test "two short codes beat the clerk's long one, and a dearer try later doesn't undo the win" {
   var game = Game()
-
-  // These are "the new curate has tried to sell", "yet again STOP" and "the prize marrow".
-  expect game.screen_after(coding(3, 7) + coding(7, 3) + coding(11, 3))
-    .contains("Press s to send it!")
+  expect game.screen_after(by_hand).contains("Press s to send it!")
   screen = game.screen_after("s")
   expect screen.contains("You beat the clerk by 1d, and matched") and screen.contains("won 1")
   later = game.screen_after(escape + "ws")
@@ -372,10 +328,6 @@ test "two short codes beat the clerk's long one, and a dearer try later doesn't 
   game.press("q")
   expect game.session.has_quit()
 }
-
-// From the plain first message, these keys code "the new curate has tried to sell", "yet again
-// STOP" and "the prize marrow", for the postmistress's 44d.
-const by_hand = coding(3, 7) + coding(7, 3) + coding(11, 3)
 
 test "her opinion marks each code, counts the phrases that are lacking, and is free" {
   var game = Game()
@@ -491,23 +443,23 @@ fn Game.take_her_steps(edit self) -> ignorable List<Text> {
   }
 
   expect counts == List.filled_by(counts.size, taken => counts.size - taken)
-  expect counted_bill(@app.round().desk.telegram) <= counted_bill(@app.round().puzzle.record)
+  expect counted_bill(@telegram()) <= counted_bill(@puzzle().record)
   sayings
 }
 
 test "t warns, and then three steps lead from the clerk's price to hers, for two stars" {
   var game = Game()
   game.press("h\rh\r")
-  before = copy game.app.round().desk
+  before = game.desk()
   expect game.screen_after("t").contains("costs a star. Press t again to go ahead.")
-  expect game.app.round().desk.mode is :browsing and game.app.round().desk.cursor == before.cursor
+  expect game.desk().mode is :browsing and game.desk().cursor == before.cursor
 
   expect game.take_her_steps().map(said => said.cut_text(" left").0) == [
     "“Press x to strike out BADGER. It costs 3d. 3 steps are",
     "“Press Enter to make BADGER. It saves 2d. 2 steps are",
     "“Press Enter to make COMET. It saves 2d. 1 step is",
   ]
-  after = copy game.app.round().desk.telegram
+  after = game.telegram()
   expect after.bill() == 44 and after.entries[0] == before.telegram.entries[0]
   expect written(after).contains("= yet again STOP")
     and written(after).contains("= the prize marrow")
@@ -558,7 +510,7 @@ test "she keeps the higher of two codes for the same words, and never strikes it
   game.press(select + right + " " + right + " \r")
   game.press(end + left.repeat(5) + " " + right + " " + right + " \r")
   game.press(end + left.repeat(4) + " " + right + " \r")
-  expect written(game.app.round().desk.telegram)
+  expect written(game.telegram())
     .ends_with("BADGER = yet again; ACORN = yet again STOP; COMET = BADGER STOP")
   screen = game.screen_after("a")
   expect screen.contains("Your bill 62d") and screen.contains("You lack 2 of my phrases")
@@ -601,31 +553,6 @@ test "at 40 columns, her warning and the key, the quote and the count of a step 
     .contains("Press x to strike out BADGER. It costs 3d. 3 steps are left")
 }
 
-fn Game.telegram(self) -> Telegram { @app.round().desk.telegram }
-
-// Puts the cursor on a tile of the message, counting from 0 among those with this label.
-fn Game.go_to(edit self, label: Str, nth: Size = 0) {
-  if @app.round().desk.cursor.line is :entry(_) { @press("\t") }
-  message = @telegram().message
-  starts = List.filled_by(message.size, at => at).filter(start => message[start].label() == label)
-  expect @lit_after(home + right.repeat(starts[nth])) == label
-}
-
-// Codes a phrase of the message in all of its places.
-fn Game.code(edit self, phrase: Str) {
-  run = helpers.run_of(phrase)
-  @press(coding(@telegram().occurrences(run)[0].start, run.size))
-}
-
-// Presses a key that can't do anything here, and returns the reason that's given.
-fn Game.refusal_of(edit self, key: Str) -> Text {
-  var before = copy @app.round().desk
-  said = status_on(@screen_after(key))
-  before.notice = @app.round().desk.notice
-  expect @app.round().desk == before
-  said
-}
-
 test "the status rows name both keys on a code tile, and only there" {
   var game = Game()
   game.code("the prize marrow yet again STOP")
@@ -662,18 +589,18 @@ test "the cursor stays on its code tile, through stretches to either side and th
   var game = Game(), whole = Game()
   game.code("curate has")
   game.go_to("ACORN", 2)
-  before = copy game.app.round().desk
+  before = game.desk()
   expect before.telegram.bill() == 58
   for (key, bill) in [("<", 56), ("<", 54), (">", 52), (">", 50), (">", 48)] {
     expect game.bill_after(key) == bill and game.lit_after("") == "ACORN"
     expect game.telegram().message.find_last_where(tile => tile.is_code(0))
-      == game.app.round().desk.cursor.start
+      == game.desk().cursor.start
   }
 
   whole.code("the new curate has tried to sell")
   expect game.telegram() == whole.telegram()
   game.press("uuuuu")
-  expect game.telegram() == before.telegram and game.app.round().desk.cursor == before.cursor
+  expect game.telegram() == before.telegram and game.desk().cursor == before.cursor
 }
 
 test "a code that's stretched over another is listed below it" {
@@ -701,7 +628,7 @@ test "in a definition, it's the code at the cursor that's stretched" {
   expect written(game.telegram())
     .ends_with("; BADGER = yet again STOP; ACORN = the prize marrow BADGER")
   expect game.bill_after("") == 55
-  expect game.refusal_of(">") == "There's no tile to the right of this BADGER."
+  expect game.reply_to(">") == "There's no tile to the right of this BADGER."
   expect game.bill_after("u") == 56
 }
 
@@ -727,10 +654,10 @@ test "the meaning is still shown if those two names don't fit in one row" {
 
 test "a stretch needs a code and a tile beside it, and may save nothing" {
   var game = Game()
-  expect game.refusal_of(each("<", ">")) == "Only a code tile can be stretched."
+  expect game.reply_to(each("<", ">")) == "Only a code tile can be stretched."
   game.code("dear child")
   expect game.bill_after("") == 60
-  expect game.refusal_of("<") == "There's no tile to the left of this ACORN."
+  expect game.reply_to("<") == "There's no tile to the left of this ACORN."
   expect status_on(game.screen_after(">"))
     == "The stretch saves nothing. ACORN now means “dear child STOP”."
   expect game.bill_after("") == 60
@@ -746,10 +673,10 @@ test "with no hint to give, the clerk doesn't rule out the stretch that would wi
   }
 
   expect game.bill_after("") == 46
-  expect game.refusal_of("h") == "{no_hint} {worth_a_try} says the clerk, and shrugs."
+  expect game.reply_to("h") == "{no_hint} {worth_a_try} says the clerk, and shrugs."
   game.go_to("ACORN")
   expect game.bill_after(">") == 44
-  expect game.refusal_of("h") == "{no_hint} Press s to send it,” says the clerk, and shrugs."
+  expect game.reply_to("h") == "{no_hint} Press s to send it,” says the clerk, and shrugs."
   expect star_count(game.screen_after("s")) == 3
 }
 
@@ -761,7 +688,7 @@ test "he says the same after his own hints" {
   }
 
   expect game.bill_after("") == 45
-  expect game.refusal_of("h") == "{no_hint} {worth_a_try} says the clerk, and shrugs."
+  expect game.reply_to("h") == "{no_hint} {worth_a_try} says the clerk, and shrugs."
 }
 
 test "a stretch clears her marks, and costs no star" {
@@ -786,7 +713,7 @@ test "< and > do nothing while selecting or ticking, or in a rival's codebook" {
   game.press(
     each(" ", " " + right, " " + right + " ", "c" + right.repeat(3), "spp" + right.repeat(3))
   )
-  expect game.app.desk_on_show().tile() is :code(_) or game.app.round().desk.mode is :selecting(_)
+  expect game.app.desk_on_show().tile() is :code(_) or game.desk().mode is :selecting(_)
   before = copy game.app
   screen = game.screen_after("")
   expect game.screen_after(each("<", ">")) == screen and game.app == before
@@ -796,19 +723,19 @@ test "a stretch that's refused says why, and leaves her marks and what can be re
   var game = Game()
   game.code("the new curate has tried to sell")
   game.press("oua")
-  expect game.refusal_of(">")
+  expect game.reply_to(">")
     == "Not every ACORN has “your” to its right. One in the message doesn't."
   expect marked(game.screen_after(""), "✓") == "ACORN" and game.bill_after("r") == 54
 
   game = Game()
   game.code("the prize marrow yet again")
   game.code("yet again")
-  expect game.refusal_of(">")
+  expect game.reply_to(">")
     == "Not every BADGER has “STOP” to its right. One in ACORN's definition doesn't."
 
   game = Game(seed: stuttering_seed)
   game.press("h\r")
-  expect game.refusal_of(">")
+  expect game.reply_to(">")
     == "ACORN can't be stretched over ACORN, since no code may contain itself."
 }
 
@@ -817,7 +744,7 @@ test "a stretch that would leave a second name goes ahead once that code is stru
   game.code("the new curate")
   game.press(" " + right + " \r")
   expect game.lit_after("\t" + right.repeat(3)) == "ACORN"
-  expect game.refusal_of(">")
+  expect game.reply_to(">")
     == "That would leave BADGER as just another name for ACORN. Strike BADGER out first."
   expect game.screen_after("x>").contains("ACORN now means “the new curate has”.")
 }
@@ -949,13 +876,12 @@ test "no keys on any screen can change the message or lose the cursor" (
   var game = Game((size.0 % 100, size.1 % 30), seed else stuttering_seed)
   for press in presses {
     game.press(press.keys)
-    round = game.app.round()
-    expect round.desk.telegram.read_back() == round.puzzle.plain.original
-    expect round.desk.telegram.places().has(round.desk.cursor)
+    expect game.telegram().read_back() == game.puzzle().plain.original
+    expect game.telegram().places().has(game.desk().cursor)
   }
 
   for _ in 0..2 * presses.size { game.app.act(:undo) }
-  expect game.app.round().desk.telegram == game.app.round().puzzle.plain
+  expect game.telegram() == game.puzzle().plain
 }
 
 // What the player has done with one message, as the test expects it to be.
@@ -978,20 +904,11 @@ type Errand =
 
 type Errands = List<(Errand, u8)> where it.size <= 16
 
-// Adds the bill up from the labels alone.
-fn counted_bill(telegram: Telegram) -> Int { written(telegram).replace(" =", "").words().count() }
-
-fn Game.expect_saving(edit self, key: Str, saving: Int) {
-  before = counted_bill(@app.round().desk.telegram)
-  @press(key)
-  expect counted_bill(@app.round().desk.telegram) == before - saving
-}
-
 // Ends a selection, ticks or unticks another place if `pick` is odd, and makes the move if it can.
 fn Game.code_selection(edit self, pick: u8) {
   @press(" ")
-  if @app.round().desk.mode is :choosing(_) and pick % 2 == 1 { @press(right + " ") }
-  if @app.round().desk.mode is :choosing(choice) and not choice.move().places.is_empty() {
+  if @desk().mode is :choosing(_) and pick % 2 == 1 { @press(right + " ") }
+  if @desk().mode is :choosing(choice) and not choice.move().places.is_empty() {
     @expect_saving("\r", quoted_saving(@screen_after("")))
   } else {
     @press(escape)
@@ -1002,14 +919,16 @@ fn Game.code_selection(edit self, pick: u8) {
 fn Game.run_errand(edit self, errand: Errand, pick: u8) {
   match errand {
     :short_code | :long_code => {
-      stretch = if errand is :short_code { 1 } else { 3 }
+      extra_tiles = if errand is :short_code { 1 } else { 3 }
       @press(
-        (if pick % 3 == 0 { left } else { right }).repeat(pick % 8) + " " + right.repeat(stretch)
+        (if pick % 3 == 0 { left } else { right }).repeat(pick % 8)
+          + " "
+          + right.repeat(extra_tiles)
       )
       @code_selection(pick)
     }
     :take_hint => if @screen_after("h").contains("you'll save") {
-      key = if @app.round().desk.mode is :choosing(_) { "\r" } else { "x" }
+      key = if @desk().mode is :choosing(_) { "\r" } else { "x" }
       @expect_saving(key, quoted_saving(@screen_after("")))
     }
     :strike => {
@@ -1038,13 +957,12 @@ test "prices and quotes on the screen are true, and each round keeps its own wor
 ) {
   set_time_limit(300s)
   var game = Game(seed: seed else stuttering_seed), current = 0
-  var works: List<Work> = [Work { now: game.app.round().puzzle.plain }]
+  var works: List<Work> = [Work { now: game.puzzle().plain }]
   for (errand, pick) in errands {
     game.run_errand(errand, pick)
-    round = game.app.round()
     if errand is :next { current += 1 }
     if errand is :back and current > 0 { current -= 1 }
-    if current == works.size { works.push(Work { now: round.puzzle.plain }) }
+    if current == works.size { works.push(Work { now: game.puzzle().plain }) }
 
     edit work = works[current]
     match errand {
@@ -1054,7 +972,7 @@ test "prices and quotes on the screen are true, and each round keeps its own wor
       :redo => if work.future.pop() is some(later) { work.past.push(replace(edit work.now, later)) }
       :next | :back | :send => {}
       :short_code | :long_code | :take_hint | :open | :strike | :stretch | :wipe => {
-        changed = if errand is :wipe { round.puzzle.plain } else { round.desk.telegram }
+        changed = if errand is :wipe { game.puzzle().plain } else { game.telegram() }
         if changed != work.now {
           work.past.push(replace(edit work.now, changed))
           work.future.clear()
@@ -1062,8 +980,8 @@ test "prices and quotes on the screen are true, and each round keeps its own wor
       }
     }
 
-    expect round.desk.telegram == work.now
-    (clerks, record) = (counted_bill(round.puzzle.clerks), counted_bill(round.puzzle.record))
+    expect game.telegram() == work.now
+    (clerks, record) = (counted_bill(game.puzzle().clerks), counted_bill(game.puzzle().record))
     prices = "Your bill {counted_bill(work.now)}d   Clerk {clerks}d   Postmistress {record}d"
     screen = game.screen_after("")
     expect screen.contains(prices) and screen.contains("No. {current + 1} ")
@@ -1093,13 +1011,11 @@ test "q asks just when a round that isn't won has codes, or could have them back
 
   for (errand, pick) in errands {
     game.run_errand(errand, pick)
-    (current, round) = (game.app.current, game.app.round())
-    if errand is :send and round.desk.telegram.bill() < round.puzzle.clerks.bill() {
-      won.add(current)
-    }
+    current = game.app.current
+    if errand is :send and game.telegram().bill() < game.puzzle().clerks.bill() { won.add(current) }
 
     at_stake.retain(other => other != current)
-    if can_bring_codes_back(round.desk, errands.size) { at_stake.add(current) }
+    if can_bring_codes_back(game.desk(), errands.size) { at_stake.add(current) }
     var leaving = Game { app: game.app, session: ui.Session.new((80, 24)) }
     expect leaving.asks_at_q() == not won.has_all(at_stake)
   }
@@ -1114,13 +1030,13 @@ test "the board shows just the telegram that's paid for, whether it's the player
   for (errand, pick) in errands { game.run_errand(errand, pick) }
 
   game.session.resize((1500, 40))
-  round = copy game.app.round()
+  puzzle = game.puzzle()
   own = game.screen_after("")
-  expect tiles_on(own) == written(round.desk.telegram)
+  expect tiles_on(own) == written(game.telegram())
 
   // Only the header and a heading come before the tiles, and for a rival the banner.
   expect board_rows(own)[0] == 3
-  for (keys, rivals) in [(Text("c"), round.puzzle.clerks), (escape + "sp", round.puzzle.record)] {
+  for (keys, rivals) in [(Text("c"), puzzle.clerks), (escape + "sp", puzzle.record)] {
     var screen = game.screen_after(keys)
     if screen.contains("Press p again") { screen = game.screen_after("p") }
     expect tiles_on(screen) == written(rivals) and board_rows(screen)[0] == 4
