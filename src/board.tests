@@ -1,6 +1,6 @@
 import colors { ColorSupport }
 import ./desk { Action }
-import ./helpers { Step, Steps, code_everywhere, plain, run_of, take_step }
+import ./helpers { Step, Steps, Ticks, code_everywhere, plain, run_of, take_step }
 import ./screens { Look, as_shown, looks_on }
 
 // A code in every ink, and then words that overlap themselves, which the steps may code too.
@@ -11,9 +11,6 @@ fn colorful(steps: [Step]) -> Telegram {
   for step in steps { take_step(edit telegram, step) }
   telegram
 }
-
-// Whether to tick or untick the place at the cursor, or else go on to the next.
-type Ticks = List<Bool> where it.size <= 10
 
 // The desk after each key, as a run is selected and its places are ticked.
 fn desks_while_coding(telegram: Telegram, start: u8, size: u8, ticks: [Bool]) -> List<Desk> {

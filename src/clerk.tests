@@ -1,5 +1,5 @@
 import ./advice { Advice }
-import ./helpers { Step, in_entry, in_message, plain, run_of, take_step, written }
+import ./helpers { Steps, in_entry, in_message, plain, run_of, take_step, written }
 
 test "a stutter is only counted where it doesn't overlap" {
   // "a a" begins at five places here, and "a a a" at four, but neither pays.
@@ -118,8 +118,6 @@ fn expect_best_hints(take telegram: Telegram) {
 test "each hint is the largest saving that there is, and comes off the bill" (phrases: Phrases) {
   expect_best_hints(plain(message_of(phrases)))
 }
-
-type Steps = List<Step> where it.size <= 8
 
 test "that's still so after a player's wasteful, unused and half-applied codes" (
   phrases: Phrases,

@@ -95,3 +95,6 @@ pub fn played(steps: [Step]) -> Telegram {
 pub fn code_everywhere(edit telegram: Telegram, run: [Tile]) {
   telegram.encode(Move { run, places: telegram.occurrences(run) })
 }
+
+// Whether to tick or untick the place at the cursor, or else go on to the next.
+pub type Ticks = List<Bool> where it.size <= 12

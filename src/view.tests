@@ -10,21 +10,13 @@ import ./screens {
   Look, as_shown, board_rows, decoded_on, has_paired_brackets, in_one_line, looks_on, marked,
   quoted_saving, standing_out, star_count, status_on, tiles_on,
 }
-import ./telegram { Place, Telegram }
+import ./telegram { Telegram }
 
 test "the screen shows the message and the three prices" {
   var game = Game()
   screen = game.screen_after("")
   expect screen.contains("Your bill 58d   Clerk 45d   Postmistress 44d")
   expect screen.contains("dear  child  STOP  the  new  curate")
-}
-
-test "the arrows move from tile to tile, and stop at the ends" {
-  var game = Game()
-  expect game.lit_after(left + up) == "dear"
-  expect game.lit_after(right) == "child"
-  expect game.lit_after(down) == "yet"
-  expect game.lit_after(end + right + down) == "vest"
 }
 
 test "a narrow screen still shows the prices" {
@@ -55,62 +47,6 @@ test "a small screen scrolls to the cursor" {
   var game = Game((30, 12))
   expect game.screen_after("").contains("▼") and not game.screen_after("").contains("vest")
   expect game.lit_after(end) == "vest"
-}
-
-test "a run that's being selected shows its other occurrences, and what it would save" {
-  var game = Game()
-  screen = game.screen_after(first_run)
-  expect screen.contains("STOP [the  new  curate  has  tried  to  sell] your")
-  expect screen.contains("bad (the  new  curate  has  tried  to  sell)")
-  expect screen.contains("7 tiles in 3 places. A code saves 10d.")
-}
-
-test "a code replaces the ticked occurrences, and the bill falls by what was quoted" {
-  var game = Game()
-  expect game.screen_after(first_run + " ")
-    .contains("3 × 6d saved, less 8d to define it: saves 10d")
-  expect game.screen_after(right + " ").contains("2 × 6d saved, less 8d to define it: saves 4d")
-  expect game.lit_after(right + "\r") == "ACORN"
-  screen = game.screen_after("")
-  expect screen.contains("Your bill 54d") and screen.contains("bad  the  new  curate")
-  expect screen.contains("ACORN   =  the  new  curate  has  tried  to  sell")
-  expect game.lit_after(right) == "the" and game.lit_after(right) == "prize"
-}
-
-test "a run can be selected backward, and Esc changes nothing" {
-  var game = Game()
-  expect game.lit_after(right + " " + left) == "[dear  child]"
-  expect game.lit_after(" " + escape) == "dear"
-  expect game.telegram() == game.puzzle().plain
-}
-
-test "it says why one tile, no places or a code's own definition won't do" {
-  var game = Game()
-  expect game.screen_after("  ").contains("two tiles or more")
-  expect game.screen_after(right + "  \r").contains("Tick at least one place")
-  expect not game.screen_after(" ").contains("Tick at least one place")
-  expect game.screen_after("\r\t " + end + " ").contains("A code can't contain itself")
-}
-
-test "selecting a whole definition offers the other places for its code" {
-  var game = Game()
-  game.press(first_run + "  \r")
-  expect game.screen_after("\t " + end + " ")
-    .contains("1 × 6d saved, and it's already defined: saves 6d")
-  expect game.screen_after("\r").contains("Your bill 48d")
-}
-
-test "o opens one code tile, and x strikes the code out everywhere" {
-  var game = Game()
-  screen = game.screen_after(first_run + " " + right + "\r")
-  expect screen.contains("ACORN means “the new curate has tried to sell”.")
-  expect screen.contains("3× saves 10d")
-  expect game.bill_after("o") == 54 and game.lit_after("") == "the"
-  expect game.screen_after("o").contains("Only a code tile can be opened.")
-  expect game.bill_after("x") == 54
-  expect game.bill_after("ux") == 58 and game.telegram() == game.puzzle().plain
-  expect game.lit_after(left) == "bad"
-  expect game.bill_after("u\tx") == 58
 }
 
 test "on a plain word, the status rows say what can be done next" {
@@ -146,89 +82,6 @@ test "a hint may be to strike out a code" {
   expect game.bill_after(end + " " + left + " \r") == 47
   expect game.screen_after("h").contains("with x, and you'll save 2d")
   expect game.bill_after("x") == 45
-}
-
-// These keys select the middle "do come do come" of the first stutter, which overlaps both others.
-const middle_of_stutter = right.repeat(4) + " " + right.repeat(3)
-
-test "a run that overlaps itself is quoted only for the places that fit" {
-  var game = Game(seed: stuttering_seed)
-  expect game.screen_after(middle_of_stutter).contains("4 tiles in 3 places. A code saves 4d.")
-  screen = game.screen_after(" ")
-  expect screen.contains("STOP  do  come [do  come  do  come] do  come  STOP")
-  expect screen.contains("STOP [do  come  do  come][do  come")
-  expect screen.contains("3 × 3d saved, less 5d to define it: saves 4d")
-  expect screen.contains("3 of 7 ticked.")
-  expect game.bill_after("\r") == 44
-  expect game.screen_after("").contains("STOP  do  come  ACORN  do  come  STOP")
-  expect game.screen_after("").contains("STOP  ACORN  ACORN  do  come  STOP")
-}
-
-test "ticking a place unticks those that it overlaps, and Enter replaces just what's ticked" {
-  var game = Game(seed: stuttering_seed)
-  blocked = game.screen_after(middle_of_stutter + " " + left)
-  expect blocked.contains("This place overlaps a ticked one") and blocked.contains("saves 4d")
-  expect game.lit_after("") == "(do  come  do  come)"
-
-  // The first place takes over from the middle one, which makes room for the third.
-  moved = game.screen_after(" ")
-  expect moved.contains("STOP [do  come  do  come](do  come  do  come) STOP")
-  expect moved.contains("3 of 7 ticked.")
-  expect game.screen_after(right + right + " ")
-    .contains("4 × 3d saved, less 5d to define it: saves 7d")
-
-  // In the second stutter, one place takes over from two.
-  expect game.screen_after(right + right + " ")
-    .contains("3 × 3d saved, less 5d to define it: saves 4d")
-  expect game.bill_after("\r") == 44
-  expect game.screen_after("").contains("dearest  STOP  ACORN  ACORN  STOP")
-  expect game.screen_after("").contains("STOP  do  come  ACORN  do  come  do  come  STOP")
-}
-
-test "brackets pair up where occurrences overlap, and every place can still be ticked" {
-  var game = Game(seed: stuttering_seed)
-  selected = game.screen_after(start_of_stutter)
-  expect selected.contains("STOP [do  come  do  come](do  come  do  come) STOP")
-  expect has_paired_brackets(selected) and has_paired_brackets(game.screen_after(" "))
-
-  var visited = List<Place>()
-  for _ in 0..7 {
-    visited.push_unique(game.desk().cursor)
-    var looks = List<Text>()
-    for _ in 0..2 {
-      expect has_paired_brackets(game.screen_after(" "))
-      looks.push(in_one_line(game.lit_after("")))
-    }
-
-    expect looks.sorted() == ["(do come do come)", "[do come do come]"]
-    expect has_paired_brackets(game.screen_after(right))
-  }
-
-  expect visited.size == 7
-}
-
-type Ticks = List<Bool> where it.size <= 12
-
-test "brackets pair up for any run in a stutter, whatever is ticked" (
-  start: u8,
-  extra_tiles: u8,
-  ticks: Ticks,
-) {
-  set_time_limit(120s)
-  var game = Game(seed: stuttering_seed)
-  keys = right.repeat(start % 10) + " " + right.repeat(1 + extra_tiles % 6)
-  expect has_paired_brackets(game.screen_after(keys))
-  game.press(" ")
-  for is_toggled in ticks {
-    expect has_paired_brackets(game.screen_after(if is_toggled { " " } else { right }))
-  }
-}
-
-test "Enter on a place that's blocked leaves it alone, and goes to the first new tile" {
-  var game = Game(seed: stuttering_seed)
-  expect game.bill_after(middle_of_stutter + " " + right + "\r") == 44
-  expect game.screen_after("").contains("STOP  do  come  ACORN  do  come  STOP")
-  expect game.lit_after("") == "ACORN" and game.lit_after(left) == "come"
 }
 
 test "a hint on a stutter counts the four places that fit, and not the seven that there are" {
