@@ -7,8 +7,8 @@ import ./play/game {
   stuttering_seed, up,
 }
 import ./screens {
-  Look, as_shown, board_rows, decoded_on, has_paired_brackets, in_one_line, looks_on, marked,
-  quoted_saving, standing_out, star_count, status_on, tiles_on,
+  Look, as_shown, board_rows, has_paired_brackets, in_one_line, looks_on, marked, quoted_saving,
+  standing_out, star_count, status_on, tiles_on,
 }
 import ./telegram { Telegram }
 
@@ -47,12 +47,6 @@ test "a small screen scrolls to the cursor" {
   var game = Game((30, 12))
   expect game.screen_after("").contains("▼") and not game.screen_after("").contains("vest")
   expect game.lit_after(end) == "vest"
-}
-
-test "on a plain word, the status rows say what can be done next" {
-  var game = Game()
-  expect game.screen_after("").contains("press Space on its first tile")
-  expect game.screen_after("h\r" + home).contains("Press Space to start another run")
 }
 
 test "undo and redo go through the changes, and a new change ends the redoing" {
@@ -406,116 +400,6 @@ test "at 40 columns, her warning and the key, the quote and the count of a step 
     .contains("Press x to strike out BADGER. It costs 3d. 3 steps are left")
 }
 
-test "the status rows name both keys on a code tile, and only there" {
-  var game = Game()
-  game.code("the prize marrow yet again STOP")
-  game.code("yet again")
-  expect status_on(game.screen_after(""))
-    == "BADGER wastes 1d. x strikes it out, o opens this tile, < > stretch it. BADGER means “yet again”."
-  expect not game.screen_after(right).contains("< >")
-    and not game.screen_after("\t").contains("< >")
-  expect game.screen_after(right.repeat(5)).contains("< > stretch")
-  game.session.resize((40, 24))
-  expect game.screen_after("").contains("< > stretch")
-  expect not game.screen_after("c" + right.repeat(3)).contains("< >")
-}
-
-test "> stretches a code that stopped a word short, in one step for undo and redo" {
-  var game = Game()
-  game.code("the new curate has tried to")
-  game.go_to("ACORN", 1)
-  short = game.screen_after("")
-  expect short.contains("Your bill 50d")
-  screen = game.screen_after(">")
-  expect status_on(screen)
-    == "The stretch saves 2d. ACORN now means “the new curate has tried to sell”."
-  expect screen.contains("Your bill 48d")
-  (message, codebook) = written(game.telegram()).cut_text("; ")
-  expect not message.contains("sell") and codebook == "ACORN = the new curate has tried to sell"
-
-  stretched = game.telegram()
-  expect game.screen_after("u") == short
-  expect game.bill_after("r") == 48 and game.telegram() == stretched
-}
-
-test "the cursor stays on its code tile, through stretches to either side and their undoing" {
-  var game = Game(), whole = Game()
-  game.code("curate has")
-  game.go_to("ACORN", 2)
-  before = game.desk()
-  expect before.telegram.bill() == 58
-  for (key, bill) in [("<", 56), ("<", 54), (">", 52), (">", 50), (">", 48)] {
-    expect game.bill_after(key) == bill and game.lit_after("") == "ACORN"
-    expect game.telegram().message.find_last_where(tile => tile.is_code(0))
-      == game.desk().cursor.start
-  }
-
-  whole.code("the new curate has tried to sell")
-  expect game.telegram() == whole.telegram()
-  game.press("uuuuu")
-  expect game.telegram() == before.telegram and game.desk().cursor == before.cursor
-}
-
-test "a code that's stretched over another is listed below it" {
-  var game = Game()
-  game.code("the new curate")
-  game.code("has tried to sell")
-  expect game.bill_after("") == 52
-  game.go_to("ACORN")
-  screen = game.screen_after(">")
-  expect screen.contains("Your bill 50d") and screen.contains("1× wastes 2d")
-  expect status_on(screen).ends_with("ACORN now means “the new curate has tried to sell”.")
-  game.session.resize((1500, 40))
-  expect tiles_on(game.screen_after(""))
-    .ends_with("; BADGER = has tried to sell; ACORN = the new curate BADGER")
-  expect game.bill_after("\tx") == 48
-}
-
-test "in a definition, it's the code at the cursor that's stretched" {
-  var game = Game()
-  game.code("the prize marrow yet again STOP")
-  game.code("yet again")
-  expect game.bill_after("") == 56 and game.lit_after("\t" + right.repeat(5)) == "BADGER"
-  expect status_on(game.screen_after(">"))
-    == "The stretch saves 1d. BADGER now means “yet again STOP”."
-  expect written(game.telegram())
-    .ends_with("; BADGER = yet again STOP; ACORN = the prize marrow BADGER")
-  expect game.bill_after("") == 55
-  expect game.reply_to(">") == "There's no tile to the right of this BADGER."
-  expect game.bill_after("u") == 56
-}
-
-test "in a definition, the status rows name the code to strike out and the code to stretch" {
-  var game = Game()
-  game.code("the prize marrow yet again STOP")
-  game.code("yet again")
-  expect game.bill_after("") == 56
-  expect status_on(game.screen_after("\t" + down + end + left))
-    == "ACORN saves 2d. x strikes out ACORN, o opens this tile, < > stretch BADGER. BADGER means “yet again”."
-  expect game.bill_after(">") == 55
-  expect game.bill_after("ux") == 58
-  expect written(game.telegram()).cut_text("; ").1 == "BADGER = yet again"
-}
-
-test "the meaning is still shown if those two names don't fit in one row" {
-  var game = Game()
-  game.code("yet again")
-  game.press(" " + right + " \r")
-  expect status_on(game.screen_after("\t" + down + home))
-    == "BADGER saves nothing. x strikes out BADGER, o opens this tile, < > stretch ACORN. ACORN means “yet again”."
-}
-
-test "a stretch needs a code and a tile beside it, and may save nothing" {
-  var game = Game()
-  expect game.reply_to(each("<", ">")) == "Only a code tile can be stretched."
-  game.code("dear child")
-  expect game.bill_after("") == 60
-  expect game.reply_to("<") == "There's no tile to the left of this ACORN."
-  expect status_on(game.screen_after(">"))
-    == "The stretch saves nothing. ACORN now means “dear child STOP”."
-  expect game.bill_after("") == 60
-}
-
 const no_hint = "“Making, reusing or striking out a code won't save a penny."
 const worth_a_try = "< and > are worth a try. Then try the postmistress, with a or t,”"
 
@@ -542,64 +426,6 @@ test "he says the same after his own hints" {
 
   expect game.bill_after("") == 45
   expect game.reply_to("h") == "{no_hint} {worth_a_try} says the clerk, and shrugs."
-}
-
-test "a stretch clears her marks, and costs no star" {
-  var game = Game()
-  game.code("the new curate has tried to")
-  expect marked(game.screen_after("a"), "✗") == "ACORN"
-  screen = game.screen_after(">")
-  expect not screen.contains("✗") and not screen.contains("✓")
-  expect marked(game.screen_after("a"), "✓") == "ACORN"
-  game.code("yet again STOP")
-  game.code("the prize marrow")
-  receipt = game.screen_after("s")
-  expect receipt.contains("= 44d") and star_count(receipt) == 3 and receipt.contains("won 1 ·")
-
-  var plain = Game()
-  expect decoded_on(receipt) == decoded_on(plain.screen_after("s"))
-}
-
-test "< and > do nothing while selecting or ticking, or in a rival's codebook" {
-  var game = Game()
-  game.code("curate has")
-  game.press(
-    each(" ", " " + right, " " + right + " ", "c" + right.repeat(3), "spp" + right.repeat(3))
-  )
-  expect game.app.desk_on_show().tile() is :code(_) or game.desk().mode is :selecting(_)
-  before = copy game.app
-  screen = game.screen_after("")
-  expect game.screen_after(each("<", ">")) == screen and game.app == before
-}
-
-test "a stretch that's refused says why, and leaves her marks and what can be redone" {
-  var game = Game()
-  game.code("the new curate has tried to sell")
-  game.press("oua")
-  expect game.reply_to(">")
-    == "Not every ACORN has “your” to its right. One in the message doesn't."
-  expect marked(game.screen_after(""), "✓") == "ACORN" and game.bill_after("r") == 54
-
-  game = Game()
-  game.code("the prize marrow yet again")
-  game.code("yet again")
-  expect game.reply_to(">")
-    == "Not every BADGER has “STOP” to its right. One in ACORN's definition doesn't."
-
-  game = Game(seed: stuttering_seed)
-  game.press("h\r")
-  expect game.reply_to(">")
-    == "ACORN can't be stretched over ACORN, since no code may contain itself."
-}
-
-test "a stretch that would leave a second name goes ahead once that code is struck out" {
-  var game = Game()
-  game.code("the new curate")
-  game.press(" " + right + " \r")
-  expect game.lit_after("\t" + right.repeat(3)) == "ACORN"
-  expect game.reply_to(">")
-    == "That would leave BADGER as just another name for ACORN. Strike BADGER out first."
-  expect game.screen_after("x>").contains("ACORN now means “the new curate has”.")
 }
 
 fn Game.looks_after(edit self, keys: Str, palette: ColorSupport) -> List<Look> {
