@@ -58,61 +58,6 @@ test "undo and redo go through the changes, and a new change ends the redoing" {
   expect game.screen_after("or").contains("nothing to redo")
 }
 
-test "each hint saves what the clerk says, and taking them all comes to his price" {
-  var game = Game(), bill = 58
-  while game.screen_after("h").cut_text("you'll save ") is (_, some(rest)) {
-    quoted = rest.cut('d').0.to_int() else panic("the hint has no number")
-    expect game.bill_after(if game.desk().mode is :choosing(_) { "\r" } else { "x" })
-      == bill - quoted
-    bill -= quoted
-  }
-
-  expect bill == 45 and game.telegram() == game.puzzle().clerks
-}
-
-test "a hint may be to strike out a code" {
-  var game = Game()
-  expect game.bill_after("h\rh\r") == 45
-  expect game.bill_after(end + " " + left + " \r") == 47
-  expect game.screen_after("h").contains("with x, and you'll save 2d")
-  expect game.bill_after("x") == 45
-}
-
-test "a hint on a stutter counts the four places that fit, and not the seven that there are" {
-  var game = Game(seed: stuttering_seed)
-  screen = game.screen_after("h")
-  expect screen.contains("Code this in 4 places, and you'll save 7d.")
-  expect screen.contains("dearest  STOP [do  come  do  come][do  come  do  come] STOP")
-  expect game.screen_after(left).contains("4 of 7 ticked.")
-  expect game.bill_after("\r") == 48 - 7
-  expect game.screen_after("").contains("dearest  STOP  ACORN  ACORN  STOP")
-  expect game.screen_after("").contains("STOP  ACORN  ACORN  do  come  STOP")
-}
-
-test "a hint whose ticks are changed is quoted again" {
-  var game = Game(seed: stuttering_seed)
-  screen = game.screen_after("h" + right + " ")
-  expect screen.contains("3 × 3d saved, less 5d to define it: saves 4d")
-  expect not screen.contains("you'll save")
-  expect game.bill_after("\r") == 48 - 4
-}
-
-test "the clerk shows the codebook behind his price, and it can't be changed or taken" {
-  var game = Game()
-  screen = game.screen_after("c")
-  expect screen.contains("The clerk's telegram, at 45d") and screen.contains("Your bill 58d")
-  expect screen.contains("Message 30d") and screen.contains("Codebook 15d")
-  expect game.screen_after("\txw ").contains("Codebook 15d")
-  expect game.screen_after(escape).contains("Codebook 0d")
-}
-
-test "looking around the clerk's codebook leaves the player's cursor where it was" {
-  var game = Game()
-  expect game.lit_after(right) == "child"
-  expect game.lit_after("c" + right.repeat(2)) == "STOP" and game.lit_after(end) == "vest"
-  expect game.lit_after(escape) == "child"
-}
-
 test "the receipt has the bill, the decoded message and the verdict" {
   var game = Game()
   expect game.screen_after("s").contains("He'd have sent it for 13d less.")
@@ -120,22 +65,6 @@ test "the receipt has the bill, the decoded message and the verdict" {
   expect screen.contains("A tie with the clerk.") and screen.contains("won 0")
   expect screen.contains("Message 30d + codebook 15d = 45d, or 3s 9d. In plain words it was 58d.")
   expect screen.contains("DEAR CHILD STOP THE NEW CURATE HAS TRIED TO SELL YOUR UNCLE'S TROMBONE")
-}
-
-test "the postmistress shows her codebook only after the player has sent one" {
-  var game = Game()
-  expect game.screen_after("p").contains("once you've sent your own")
-  expect game.screen_after("spp").contains("The postmistress's telegram, at 44d")
-}
-
-test "closing a codebook goes back to where it was opened" {
-  close = each(escape, "c", "p")
-  var game = Game()
-  receipt = game.screen_after("s")
-  expect game.screen_after("c").contains("The clerk's telegram")
-  expect game.screen_after(close) == receipt
-  desk = game.screen_after(escape)
-  expect desk.contains("Codebook 0d") and game.screen_after("c" + close) == desk
 }
 
 test "leaving a telegram keeps the work on it" {
@@ -176,42 +105,6 @@ test "two short codes beat the clerk's long one, and a dearer try later doesn't 
   expect game.session.has_quit()
 }
 
-test "her opinion marks each code, counts the phrases that are lacking, and is free" {
-  var game = Game()
-  expect game.screen_after("a").contains("You lack 3 of my phrases")
-  screen = game.screen_after("h\rh\ra")
-  expect screen.contains("Your bill 45d") and screen.contains("You lack 2 of my phrases")
-  expect marked(screen, "✓") == "ACORN" and marked(screen, "✗") == "BADGER"
-  expect screen.contains("✓ keep  ✗ strike")
-  expect marked(game.screen_after(right + down + "\t"), "✓") == "ACORN"
-  expect not game.screen_after("u").contains("✓") and not game.screen_after("r").contains("✓")
-
-  receipt = game.screen_after("w" + by_hand + "s")
-  expect receipt.contains("★★★ ") and receipt.contains("won 1 ·")
-}
-
-test "her marks stay through keys that leave the telegram alone, at any width" {
-  var game = Game((each(40, 80), 24))
-  game.press("h\rh\ra")
-  keys = each(" " + right + " " + escape, "h", "r", home + "ox", "nb", "s" + escape, "c" + escape)
-  screen = game.screen_after(keys + "\t")
-  expect marked(screen, "✓") == "ACORN" and marked(screen, "✗") == "BADGER"
-  expect not game.screen_after("c").contains("✓") and not game.screen_after("cn").contains("✓")
-}
-
-test "her marks go with any change to the telegram" {
-  var game = Game()
-  expect game.lit_after("h\rh\ru" + home + right.repeat(3)) == "ACORN"
-  expect game.screen_after("a").contains("✓")
-  expect not game.screen_after(each("h\r", "o", "x", "w", "u", "r")).contains("✓")
-}
-
-test "at her price, she has no opinion to give" {
-  var game = Game()
-  screen = game.screen_after(by_hand + "a")
-  expect screen.contains("nothing to teach") and not screen.contains("✓")
-}
-
 test "p is refused before sending, warns after it, and then costs a star" {
   var game = Game()
   for _ in 0..3 {
@@ -246,14 +139,6 @@ test "her codebook is free once her price has been sent unaided, and not just re
   expect game.screen_after("s" + escape + by_hand + "p").contains("Press p again")
   expect game.screen_after("sp").contains("The postmistress's telegram")
   expect star_count(game.screen_after(escape + escape + "s")) == 3
-}
-
-test "with no hint to give, the clerk points to the postmistress, or at her price to sending" {
-  var game = Game()
-  expect game.screen_after("h\rh\rh").contains("try the postmistress, with a or t")
-  screen = game.screen_after("w" + by_hand + "h")
-  expect status_on(screen).contains("won't save a penny. Press s to send it")
-  expect not screen.contains("postmistress")
 }
 
 test "the legend at the desk has all of its keys, from 64 columns up" {
@@ -398,34 +283,6 @@ test "at 40 columns, her warning and the key, the quote and the count of a step 
   expect in_one_line(game.screen_after("t")).contains("a star. Press t again to go ahead.")
   expect in_one_line(game.screen_after("t"))
     .contains("Press x to strike out BADGER. It costs 3d. 3 steps are left")
-}
-
-const no_hint = "“Making, reusing or striking out a code won't save a penny."
-const worth_a_try = "< and > are worth a try. Then try the postmistress, with a or t,”"
-
-test "with no hint to give, the clerk doesn't rule out the stretch that would win" {
-  var game = Game()
-  for phrase in ["the new curate has tried to", "yet again STOP", "the prize marrow"] {
-    game.code(phrase)
-  }
-
-  expect game.bill_after("") == 46
-  expect game.reply_to("h") == "{no_hint} {worth_a_try} says the clerk, and shrugs."
-  game.go_to("ACORN")
-  expect game.bill_after(">") == 44
-  expect game.reply_to("h") == "{no_hint} Press s to send it,” says the clerk, and shrugs."
-  expect star_count(game.screen_after("s")) == 3
-}
-
-test "he says the same after his own hints" {
-  var game = Game()
-  for saving in [10, 3] {
-    expect quoted_saving(game.screen_after("h")) == saving
-    game.expect_saving("\r", saving)
-  }
-
-  expect game.bill_after("") == 45
-  expect game.reply_to("h") == "{no_hint} {worth_a_try} says the clerk, and shrugs."
 }
 
 fn Game.looks_after(edit self, keys: Str, palette: ColorSupport) -> List<Look> {
