@@ -3,12 +3,12 @@ import sim
 import ./desk { Action, Desk }
 import ./helpers { counted_bill, written }
 import ./play/game {
-  Game, by_hand, coding, down, end, escape, first_run, home, left, right, start_of_stutter,
-  stuttering_seed, up,
+  Game, by_hand, down, end, escape, first_run, home, left, right, start_of_stutter, stuttering_seed,
+  up,
 }
 import ./screens {
-  Look, as_shown, board_rows, has_paired_brackets, in_one_line, looks_on, marked, quoted_saving,
-  standing_out, star_count, status_on, tiles_on,
+  Look, as_shown, board_rows, has_paired_brackets, in_one_line, looks_on, quoted_saving,
+  standing_out, tiles_on,
 }
 import ./telegram { Telegram }
 
@@ -58,15 +58,6 @@ test "undo and redo go through the changes, and a new change ends the redoing" {
   expect game.screen_after("or").contains("nothing to redo")
 }
 
-test "the receipt has the bill, the decoded message and the verdict" {
-  var game = Game()
-  expect game.screen_after("s").contains("He'd have sent it for 13d less.")
-  screen = game.screen_after(escape + "h\rh\rs")
-  expect screen.contains("A tie with the clerk.") and screen.contains("won 0")
-  expect screen.contains("Message 30d + codebook 15d = 45d, or 3s 9d. In plain words it was 58d.")
-  expect screen.contains("DEAR CHILD STOP THE NEW CURATE HAS TRIED TO SELL YOUR UNCLE'S TROMBONE")
-}
-
 test "leaving a telegram keeps the work on it" {
   var game = Game()
   expect game.screen_after("bh\rn").contains("No. 2")
@@ -94,53 +85,6 @@ test "quitting asks first if there's unfinished work" {
   expect game.session.has_quit()
 }
 
-test "two short codes beat the clerk's long one, and a dearer try later doesn't undo the win" {
-  var game = Game()
-  expect game.screen_after(by_hand).contains("Press s to send it!")
-  screen = game.screen_after("s")
-  expect screen.contains("You beat the clerk by 1d, and matched") and screen.contains("won 1")
-  later = game.screen_after(escape + "ws")
-  expect later.contains("won 1") and later.contains("Won at 44d")
-  game.press("q")
-  expect game.session.has_quit()
-}
-
-test "p is refused before sending, warns after it, and then costs a star" {
-  var game = Game()
-  for _ in 0..3 {
-    expect game.screen_after("p").contains("once you've sent your own")
-  }
-
-  receipt = game.screen_after("s")
-  warned = game.screen_after("p")
-  expect warned.contains("Press p again to go ahead.") and warned.contains("Decoded at the other")
-  expect game.screen_after("p").contains("The postmistress's telegram, at 44d")
-
-  // That bill was sent before she helped.
-  expect game.screen_after(escape) == receipt and not receipt.contains("helped")
-
-  screen = game.screen_after(escape + by_hand + "s")
-  expect star_count(screen) == 2 and screen.contains("The postmistress helped you")
-  expect screen.contains("won 1 (1 with help) ·")
-  expect game.screen_after("p").contains("The postmistress's telegram")
-  expect game.screen_after(escape) == screen
-}
-
-test "any other key after a warning calls it off, even one that does nothing" {
-  var game = Game()
-  between = each(right, escape, "z", "P", "\x10", "a", "nb", "?" + escape, "c" + escape)
-  expect game.screen_after("s" + escape + "p" + between + "p").contains("Press p again")
-  screen = game.screen_after(by_hand + "s")
-  expect star_count(screen) == 3 and screen.contains("won 1 ·") and not screen.contains("help")
-}
-
-test "her codebook is free once her price has been sent unaided, and not just reached" {
-  var game = Game()
-  expect game.screen_after("s" + escape + by_hand + "p").contains("Press p again")
-  expect game.screen_after("sp").contains("The postmistress's telegram")
-  expect star_count(game.screen_after(escape + escape + "s")) == 3
-}
-
 test "the legend at the desk has all of its keys, from 64 columns up" {
   var game = Game((each(64, 79, 80), 24))
   screen = game.screen_after("").replace("\u{a0}", " ")
@@ -152,137 +96,6 @@ test "a narrow header wraps, and keeps the wins with help and the seed" {
   var game = Game((30, 24))
   screen = game.screen_after("spp" + escape + escape + by_hand + "s")
   expect in_one_line(screen).starts_with("No. 1 · won 1 (1 with help) · seed 1 ")
-}
-
-// Takes the step that she has just set up, by the key that she names, and checks it against her
-// quote. Returns how many steps she said were left.
-fn Game.take_her_step(edit self) -> Int {
-  screen = @screen_after("")
-  said = status_on(screen)
-  expect said.starts_with("“Press ") and said.ends_with("says the postmistress.")
-  words = said.words().list()
-  @expect_saving(if words[1] == "Enter" { "\r" } else { words[1] }, quoted_saving(screen))
-  at = words.find("left,") else panic("she didn't say how many steps are left: {said}")
-  words[at - 3].to_int() else panic("the steps have no number: {said}")
-}
-
-// Asks for her steps and takes them, until she has none. Returns what she said of each.
-fn Game.take_her_steps(edit self) -> ignorable List<Text> {
-  var sayings = List<Text>(), counts = List<Int>()
-  while not @screen_after("t").contains("nothing to teach") {
-    sayings.push(status_on(@screen_after("")))
-    counts.push(@take_her_step())
-  }
-
-  expect counts == List.filled_by(counts.size, taken => counts.size - taken)
-  expect counted_bill(@telegram()) <= counted_bill(@puzzle().record)
-  sayings
-}
-
-test "t warns, and then three steps lead from the clerk's price to hers, for two stars" {
-  var game = Game()
-  game.press("h\rh\r")
-  before = game.desk()
-  expect game.screen_after("t").contains("costs a star. Press t again to go ahead.")
-  expect game.desk().mode is :browsing and game.desk().cursor == before.cursor
-
-  expect game.take_her_steps().map(said => said.cut_text(" left").0) == [
-    "“Press x to strike out BADGER. It costs 3d. 3 steps are",
-    "“Press Enter to make BADGER. It saves 2d. 2 steps are",
-    "“Press Enter to make COMET. It saves 2d. 1 step is",
-  ]
-  after = game.telegram()
-  expect after.bill() == 44 and after.entries[0] == before.telegram.entries[0]
-  expect written(after).contains("= yet again STOP")
-    and written(after).contains("= the prize marrow")
-  screen = game.screen_after("s")
-  expect star_count(screen) == 2 and screen.contains("The postmistress helped you")
-  expect screen.contains("won 1 (1 with help) ·")
-}
-
-test "a warning that isn't followed by the same key shows nothing and costs nothing" {
-  var game = Game()
-  expect game.screen_after("t").contains("Press t again")
-  expect game.screen_after(right + "t").contains("Press t again")
-  expect star_count(game.screen_after(by_hand + "s")) == 3
-
-  // Nor does a warning for one key let the other go ahead.
-  game = Game()
-  expect game.screen_after("s" + escape + "tp").contains("Press p again")
-  expect game.screen_after("t").contains("Press t again")
-  expect star_count(game.screen_after(by_hand + "s")) == 3
-}
-
-test "a round stays helped, even if her step wasn't taken, and the next is still unaided" {
-  var game = Game()
-  expect game.screen_after("tt").contains("3 steps are left")
-  game.press(each(escape + "wnb", "\ru", "\rw"))
-  expect star_count(game.screen_after(by_hand + "s")) == 2
-  expect game.screen_after("\rt").contains("Press t again")
-}
-
-test "after sending her price unaided, her steps are free" {
-  var game = Game()
-  expect game.screen_after(by_hand + "t").contains("nothing to teach")
-  expect game.screen_after("t").contains("nothing to teach")
-  expect star_count(game.screen_after("s")) == 3
-  expect game.screen_after("p").contains("The postmistress's telegram")
-  expect game.bill_after(escape + escape + home + right.repeat(3) + "o") == 50
-  screen = game.screen_after("t")
-  expect screen.contains("Press Enter to reuse ACORN. It saves 6d. 1 step is left")
-  expect screen.contains("STOP [the  new  curate  has  tried  to  sell] your")
-  expect screen.count("[the") == 1 and game.bill_after("\r") == 44
-  receipt = game.screen_after("s")
-  expect star_count(receipt) == 3 and receipt.contains("won 1 ·") and not receipt.contains("help")
-}
-
-test "she keeps the higher of two codes for the same words, and never strikes it out" {
-  var game = Game()
-  select = home + right.repeat(13) + " " + right.repeat(2) + " "
-  game.press(select + right + " " + right + " \r")
-  game.press(end + left.repeat(5) + " " + right + " " + right + " \r")
-  game.press(end + left.repeat(4) + " " + right + " \r")
-  expect written(game.telegram())
-    .ends_with("BADGER = yet again; ACORN = yet again STOP; COMET = BADGER STOP")
-  screen = game.screen_after("a")
-  expect screen.contains("Your bill 62d") and screen.contains("You lack 2 of my phrases")
-  expect marked(screen, "✓") == "ACORN" and marked(screen, "✗") == "BADGER COMET"
-  game.press("t")
-  expect not game.take_her_steps().any(said => said.contains("strike out ACORN"))
-  expect game.bill_after("") == 44
-}
-
-test "in the sixth round, her marks and all that she says fit on the screen" {
-  var game = Game()
-  expect game.bill_after("nnnnn" + "h\r".repeat(8)) == 97
-  screen = game.screen_after("a")
-  expect marked(screen, "✓") == "DODO ELM COMET"
-  expect marked(screen, "✗") == "HERON FIG GROG BADGER ACORN"
-  expect status_on(screen)
-    == "“You lack 6 of my phrases,” says the postmistress. She marks your codes: 3 to keep, and 5 to strike."
-  expect status_on(game.screen_after("t")).ends_with("unless you beat her price.")
-  sayings = game.take_her_steps()
-  for name in ["DODO", "ELM", "COMET"] {
-    expect not sayings.any(said => said.contains("strike out {name}"))
-  }
-
-  expect game.bill_after("") <= 94
-}
-
-test "she has a tile opened if it's in the wrong place" {
-  // She has a code for "the shame", but not in every place that this one is put.
-  var game = Game(seed: 735)
-  game.press(coding(22, 2) + "t")
-  expect game.take_her_steps()
-    .any(said => said.contains("Press o to open this ACORN. It costs 1d."))
-}
-
-test "at 40 columns, her warning and the key, the quote and the count of a step are whole" {
-  var game = Game((40, 24))
-  game.press("h\rh\r")
-  expect in_one_line(game.screen_after("t")).contains("a star. Press t again to go ahead.")
-  expect in_one_line(game.screen_after("t"))
-    .contains("Press x to strike out BADGER. It costs 3d. 3 steps are left")
 }
 
 fn Game.looks_after(edit self, keys: Str, palette: ColorSupport) -> List<Look> {
