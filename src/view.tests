@@ -1,14 +1,12 @@
 import colors { ColorSupport }
-import sim
-import ./desk { Action, Desk }
 import ./helpers { counted_bill, written }
+import ./play/errands { Errands, run_errand }
 import ./play/game {
   Game, by_hand, down, end, escape, first_run, home, left, right, start_of_stutter, stuttering_seed,
   up,
 }
 import ./screens {
-  Look, as_shown, board_rows, has_paired_brackets, in_one_line, looks_on, quoted_saving,
-  standing_out, tiles_on,
+  Look, as_shown, board_rows, has_paired_brackets, in_one_line, looks_on, standing_out, tiles_on,
 }
 import ./telegram { Telegram }
 
@@ -77,14 +75,6 @@ test "the rules and all the keys fit on one screen" {
   expect game.screen_after(escape).contains("Message 58d")
 }
 
-test "quitting asks first if there's unfinished work" {
-  var game = Game()
-  expect game.screen_after("h\rq").contains("Leave the office?")
-  expect game.screen_after("n").contains("No. 1") and not game.session.has_quit()
-  game.press("qy")
-  expect game.session.has_quit()
-}
-
 test "the legend at the desk has all of its keys, from 64 columns up" {
   var game = Game((each(64, 79, 80), 24))
   screen = game.screen_after("").replace("\u{a0}", " ")
@@ -150,36 +140,6 @@ test "they look like plain words once the cursor's place is ticked instead" {
   expect game.bill_after("\r") == 44 and game.telegram().use_count(0) == 3
 }
 
-// Presses q, and returns whether the game asked first. If it did, the player stays.
-fn Game.asks_at_q(edit self) -> Bool {
-  is_asked = @screen_after("q").contains("Leave the office?")
-  expect @session.has_quit() == not is_asked
-  if is_asked { @press("n") }
-  is_asked
-}
-
-test "q asks after a wipe, in that round or another" {
-  var game = Game()
-  game.code("the prize marrow")
-  coded = game.telegram()
-  game.press("w")
-  expect game.asks_at_q()
-  expect game.bill_after("u") == 56 and game.telegram() == coded
-  expect game.screen_after("wn").contains("No. 2") and game.asks_at_q()
-}
-
-test "q asks if redo would bring a code back" {
-  var game = Game()
-  game.code("the prize marrow")
-  expect game.bill_after("u") == 58 and game.asks_at_q()
-}
-
-test "q quits at once if there never was a code, or the round is won" {
-  var game = Game()
-  game.press(each(Text("w"), by_hand + "s" + escape + "w"))
-  expect not game.asks_at_q()
-}
-
 table Press     | keys: Text {
   up            | up
   down          | down
@@ -236,70 +196,6 @@ test "no keys on any screen can change the message or lose the cursor" (
 // What the player has done with one message, as the test expects it to be.
 type Work { now: Telegram, past: List<Telegram> = [], future: List<Telegram> = [] }
 
-// A whole job at the desk, since single random keys seldom add up to one.
-type Errand =
-  | short_code
-  | long_code
-  | take_hint
-  | open
-  | strike
-  | stretch
-  | wipe
-  | undo
-  | redo
-  | next
-  | back
-  | send
-
-type Errands = List<(Errand, u8)> where it.size <= 16
-
-// Ends a selection, ticks or unticks another place if `pick` is odd, and makes the move if it can.
-fn Game.code_selection(edit self, pick: u8) {
-  @press(" ")
-  if @desk().mode is :choosing(_) and pick % 2 == 1 { @press(right + " ") }
-  if @desk().mode is :choosing(choice) and not choice.move().places.is_empty() {
-    @expect_saving("\r", quoted_saving(@screen_after("")))
-  } else {
-    @press(escape)
-  }
-}
-
-// Starts and ends at the desk, with nothing selected.
-fn Game.run_errand(edit self, errand: Errand, pick: u8) {
-  match errand {
-    :short_code | :long_code => {
-      extra_tiles = if errand is :short_code { 1 } else { 3 }
-      @press(
-        (if pick % 3 == 0 { left } else { right }).repeat(pick % 8)
-          + " "
-          + right.repeat(extra_tiles)
-      )
-      @code_selection(pick)
-    }
-    :take_hint => if @screen_after("h").contains("you'll save") {
-      key = if @desk().mode is :choosing(_) { "\r" } else { "x" }
-      @expect_saving(key, quoted_saving(@screen_after("")))
-    }
-    :strike => {
-      screen = @screen_after(if pick % 2 == 1 { "\t" } else { escape })
-      if screen.contains("x strikes") { @expect_saving("x", -quoted_saving(screen)) }
-    }
-    :stretch => {
-      before = counted_bill(@telegram())
-      screen = @screen_after(if pick % 2 == 0 { "<" } else { ">" })
-      saving = if screen.contains("The stretch saves") { quoted_saving(screen) } else { 0 }
-      expect counted_bill(@telegram()) == before - saving
-    }
-    :open => _ = @press("o")
-    :wipe => _ = @press("w")
-    :undo => _ = @press("u")
-    :redo => _ = @press("r")
-    :next => _ = @press("n")
-    :back => _ = @press("b")
-    :send => _ = @press("s" + escape)
-  }
-}
-
 test "prices and quotes on the screen are true, and each round keeps its own work and history" (
   seed: u32?,
   errands: Errands,
@@ -308,7 +204,7 @@ test "prices and quotes on the screen are true, and each round keeps its own wor
   var game = Game(seed: seed else stuttering_seed), current = 0
   var works: List<Work> = [Work { now: game.puzzle().plain }]
   for (errand, pick) in errands {
-    game.run_errand(errand, pick)
+    run_errand(edit game, errand, pick)
     if errand is :next { current += 1 }
     if errand is :back and current > 0 { current -= 1 }
     if current == works.size { works.push(Work { now: game.puzzle().plain }) }
@@ -337,46 +233,13 @@ test "prices and quotes on the screen are true, and each round keeps its own wor
   }
 }
 
-// Whether any code turns up on the way back through this many changes, or forward again.
-fn can_bring_codes_back(take desk: Desk, changes: Size) -> Bool {
-  for action in List.filled(changes, Action.undo) + List.filled(changes, Action.redo) {
-    if not desk.telegram.entries.is_empty() { return true }
-    desk.apply(action, desk.telegram)
-  }
-
-  not desk.telegram.entries.is_empty()
-}
-
-test "q asks just when a round that isn't won has codes, or could have them back" (
-  starts_with_a_win: Bool,
-  errands: Errands,
-) {
-  set_time_limit(300s)
-  var game = Game(), won = Set<Size>(), at_stake = Set<Size>()
-  if starts_with_a_win {
-    game.press(by_hand + "s" + escape)
-    won.add(0)
-  }
-
-  for (errand, pick) in errands {
-    game.run_errand(errand, pick)
-    current = game.app.current
-    if errand is :send and game.telegram().bill() < game.puzzle().clerks.bill() { won.add(current) }
-
-    at_stake.retain(other => other != current)
-    if can_bring_codes_back(game.desk(), errands.size) { at_stake.add(current) }
-    var leaving = Game { app: game.app, session: ui.Session.new((80, 24)) }
-    expect leaving.asks_at_q() == not won.has_all(at_stake)
-  }
-}
-
 test "the board shows just the telegram that's paid for, whether it's the player's or a rival's" (
   seed: u32?,
   errands: Errands,
 ) {
   set_time_limit(300s)
   var game = Game(seed: seed else stuttering_seed)
-  for (errand, pick) in errands { game.run_errand(errand, pick) }
+  for (errand, pick) in errands { run_errand(edit game, errand, pick) }
 
   game.session.resize((1500, 40))
   puzzle = game.puzzle()
@@ -391,43 +254,4 @@ test "the board shows just the telegram that's paid for, whether it's the player
     expect tiles_on(screen) == written(rivals) and board_rows(screen)[0] == 4
     expect screen.contains("telegram, at {counted_bill(rivals)}d")
   }
-}
-
-// ui.run copies the whole app for every key, so this is what a key costs before it does anything.
-fn Game.bytes_to_copy(self) -> Int {
-  var kept: App? = none
-  bytes = sim.bytes_allocated(() => kept = copy @app)
-  expect kept is not none
-  bytes
-}
-
-// Room for a pointer and a notice, but not for a message, which takes thousands of bytes.
-const bytes_for_a_step = 100
-
-test "a long undo history doesn't slow every key down" {
-  var game = Game()
-  at_first = game.bytes_to_copy()
-  game.press(" {right} \rw".repeat(25))
-  expect game.bytes_to_copy() <= at_first + 50 * bytes_for_a_step
-  expect game.bill_after("u".repeat(49)) == 60 and game.bill_after("u") == 58
-}
-
-test "whatever is played in any round, a step adds next to nothing to what each key copies" (
-  errands: Errands,
-) {
-  set_time_limit(300s)
-
-  // Each form is wiped before it's left, so the two games differ only in what they remember.
-  var played = Game(), idle = Game()
-  for (errand, pick) in errands {
-    if errand is :next | :back {
-      played.press("w")
-      idle.run_errand(errand, pick)
-    }
-
-    played.run_errand(errand, pick)
-  }
-
-  played.press("w")
-  expect played.bytes_to_copy() <= idle.bytes_to_copy() + (errands.size + 1) * bytes_for_a_step
 }
