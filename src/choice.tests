@@ -4,7 +4,7 @@ fn stutter() -> Choice {
   Choice(run_of("a a"), plain("a a a a a").occurrences(run_of("a a")))
 }
 
-test "the rest are ticked around the first choice" {
+test "other occurrences are ticked where they fit around the one that was ticked first" {
   var choice = stutter()
   choice.toggle(in_message(1))
   choice.tick_rest()

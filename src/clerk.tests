@@ -13,20 +13,20 @@ test "there's no hint for an empty message, or one whose repeats only break even
   expect hint(plain(each("", "a", "a b c d", "a b c x a b c"))) is none
 }
 
-test "he points out a place where an existing code would do" {
+test "the clerk points out a place where an existing code would do" {
   var telegram = plain("a b c x a b c y a b c")
   telegram.encode(Move { run: run_of("a b c"), places: [in_message(0), in_message(4)] })
   move = Move { run: run_of("a b c"), places: [in_message(4)] }
   expect hint(telegram) == Hint { advice: :encode(move), saving: 2 }
 }
 
-test "he points out a code that doesn't pay" {
+test "the clerk points out a code that doesn't pay" {
   var telegram = plain("a b c")
   telegram.encode(Move { run: run_of("a b"), places: [in_message(0)] })
   expect hint(telegram) == Hint { advice: :strike(0), saving: 2 }
 }
 
-test "he weighs using a code that's lying unused against striking it out" {
+test "the clerk weighs using a code that's lying unused against striking it out" {
   (text, advice, saving) = each(
     ("a b c x", Advice.strike(0), 4),
     (
@@ -41,7 +41,7 @@ test "he weighs using a code that's lying unused against striking it out" {
   expect hint(telegram) == Hint { advice, saving }
 }
 
-test "he finds a place for a code inside another's definition" {
+test "the clerk finds a place for a code inside another's definition" {
   var telegram = plain("a b c d e a b c d e a b c x a b c y a b c")
   telegram.encode(Move { run: run_of("a b c d e"), places: [in_message(0), in_message(5)] })
   telegram.encode(Move {
@@ -53,7 +53,7 @@ test "he finds a place for a code inside another's definition" {
   expect hint(telegram) == Hint { advice: :encode(move), saving: 2 }
 }
 
-test "his codes contain each other" {
+test "the clerk's codes contain each other" {
   // The long run and the short one each save fourpence at first, and a tie goes to the shorter.
   shortened = shorten(plain("a b c d e f g a b c d e f g x a b c y a b c"))
   expect written(shortened)
@@ -119,7 +119,7 @@ test "each hint is the largest saving that there is, and comes off the bill" (ph
   expect_best_hints(plain(message_of(phrases)))
 }
 
-test "that's still so after a player's wasteful, unused and half-applied codes" (
+test "a hint is the largest saving even after a player's wasteful, unused and half-applied codes" (
   phrases: Phrases,
   steps: Steps,
 ) {

@@ -12,7 +12,7 @@ fn named_action(notice: Str) -> Action {
 
 // Real puzzles seldom need a tile opened, so these codebooks are for a message that overlaps
 // itself.
-test "the key that she names takes just the step that she counted on" (
+test "the key that the postmistress names takes just the step that she counted on" (
   my_steps: Steps,
   her_steps: Steps,
 ) {
@@ -108,7 +108,7 @@ test "nothing that the clerk rules out saves a penny" (steps: Steps) {
   }
 }
 
-test "above her price he points to < and > and then to her, and otherwise to sending" (
+test "with no hint, the clerk points to < and > and the postmistress, or at her price to sending" (
   my_steps: Steps,
   her_steps: Steps,
 ) {

@@ -35,14 +35,14 @@ fn nested() -> Telegram {
   hers
 }
 
-test "from the plain message she makes each of her codes once, shortest first" {
+test "from the plain message the postmistress makes each of her codes once, shortest first" {
   expect take_lessons(plain(text), nested()) == [
     "ACORN d e 1 ACORN d e 2 ACORN d e 3 ACORN 4 ACORN; ACORN = a b c",
     "BADGER 1 BADGER 2 BADGER 3 ACORN 4 ACORN; ACORN = a b c; BADGER = ACORN d e",
   ]
 }
 
-test "a code that she keeps is nested her way, and not made again" {
+test "a code that the postmistress keeps is nested her way, and not made again" {
   var mine = plain(text)
   mine.encode(Move { run: run_of("a b c d e"), places: [in_message(0)] })
   mine.encode(Move { run: run_of("d e"), places: [in_entry(0, 3)] })
@@ -53,7 +53,7 @@ test "a code that she keeps is nested her way, and not made again" {
   ]
 }
 
-test "a tile of a good code in the wrong place is opened" {
+test "the postmistress has a tile of a good code opened if it's in the wrong place" {
   var hers = plain("a b a b a b a b a b a b a b a b"), mine = copy hers
   run = run_of("a b a b")
   hers.encode(Move { run, places: [0, 4, 8, 12].map(start => in_message(start)) })
@@ -64,7 +64,7 @@ test "a tile of a good code in the wrong place is opened" {
   ]
 }
 
-test "she has nothing to teach at her price or below it" {
+test "the postmistress has nothing to teach at her price or below it" {
   expect next(nested(), nested()) is none and next(nested(), plain(text)) is none
 }
 
@@ -85,7 +85,7 @@ test "any codebook leads to any other's price, even one with unused or twin code
 // What the player had before making random changes.
 type Start = plain | clerks | hers
 
-test "on real puzzles, her steps lead to her price from whatever the player has done" (
+test "on real puzzles, the postmistress's steps lead to her price from whatever the player has done" (
   seed: u32,
   level: u8,
   tries: List<(Start, Steps)>,

@@ -1,7 +1,7 @@
 import ./helpers { Steps, code_everywhere, in_message, plain, played, run_of }
 import ./telegram { Move }
 
-test "a code is kept if it stands for one of her phrases, however it's nested" {
+test "a code is kept if it stands for one of the postmistress's phrases, however it's nested" {
   var hers = plain("a b c x a b c y z y z"), mine = copy hers
   code_everywhere(edit hers, run_of("a b c"))
   code_everywhere(edit hers, run_of("y z"))
@@ -34,7 +34,7 @@ fn listed_phrases(telegram: Telegram) -> List<(Size, Text)> {
   })
 }
 
-test "her opinion is what reading down the two codebooks gives" (
+test "the postmistress's opinion is what reading down the two codebooks gives" (
   my_steps: Steps,
   her_steps: Steps,
 ) {

@@ -1,6 +1,6 @@
 import ./helpers { plain, written }
 
-test "she passes up the largest saving when two smaller ones come to more" {
+test "the postmistress passes up the largest saving when two smaller ones come to more" {
   telegram = plain("a b c d e f 1 d e f 2 a b c d e f 3 a b c")
   expect written(clerk.shorten(telegram)) == "ACORN 1 d e f 2 ACORN 3 a b c; ACORN = a b c d e f"
   expect written(shorten(telegram))
@@ -8,6 +8,6 @@ test "she passes up the largest saving when two smaller ones come to more" {
   expect clerk.shorten(telegram).bill() == 18 and shorten(telegram).bill() == 17
 }
 
-test "she leaves a message alone if no code pays" {
+test "the postmistress leaves a message alone if no code pays" {
   expect shorten(plain("a b a b")) == plain("a b a b")
 }

@@ -67,7 +67,7 @@ test "on any tile, a key acts on the code that the status rows name for it" (ste
   }
 }
 
-test "so does the key in the clerk's hint or the postmistress's step" (
+test "a key acts on the code that the clerk's hint or the postmistress's step names for it" (
   my_steps: Steps,
   her_steps: Steps,
 ) {

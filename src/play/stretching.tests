@@ -79,7 +79,7 @@ test "a stretch needs a code and a tile beside it, and may save nothing" {
   expect game.bill_after("") == 60
 }
 
-test "a stretch that's refused says why, and leaves her marks and what can be redone" {
+test "a stretch that's refused says why, and leaves the marks and what can be redone" {
   var game = Game()
   game.code("the new curate has tried to sell")
   game.press("oua")
