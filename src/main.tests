@@ -3,6 +3,7 @@ import sockets { FakeSignals }
 import system { FakeEnv, FakeLog, FakeStdin, FakeStdout }
 import unix { FakeTerminal }
 import extra/tui
+import ./play/game { coding, down, end, escape, home, left, right, up }
 import ./screens { looks_on, standing_out }
 
 with Env = FakeEnv.new(),
@@ -12,12 +13,31 @@ with Env = FakeEnv.new(),
   Stdout, Console = FakeStdout.new(),
   Terminal = FakeTerminal.new()
 
+// The last screen that the program drew, before it gave the terminal back.
+fn last_frame() -> tui.Frame {
+  (drawn, _) = Stdout.out.cut_bytes("\x1b[?1049l")
+  var pane = tui.Pane.new(80, 24, 0)
+  _ = pane.push(drawn)
+  pane.frame(0)
+}
+
+fn last_screen() -> Text { last_frame().text() }
+
 test "q quits, and the terminal is put back" {
   // If the q were lost, the program would rightly keep running.
   run_as_written()
   Stdin.after(2s, "q")
   expect main() == 0 and Terminal.mode is :normal
   expect Stdout.out.contains("STOP")
+}
+
+test "quitting with unfinished work is a success, once it's confirmed" {
+  run_as_written()
+  Env.arguments = ["--seed", "1"]
+  Stdin.after(1s, coding(25, 3) + "q")  // This codes "the prize marrow".
+  Stdin.after(2s, "xws" + escape)
+  Stdin.after(3s, "qq")
+  expect main() == 0 and last_screen().contains("Your bill 56d")
 }
 
 test "Ctrl-C isn't a success" {
@@ -45,21 +65,11 @@ test "--seed chooses the messages" {
   expect main() == 0 and Stdout.out.contains("trombone") and Stdout.out.contains("58d")
 }
 
-// The last screen that the program drew, before it gave the terminal back.
-fn last_frame() -> tui.Frame {
-  (drawn, _) = Stdout.out.cut_bytes("\x1b[?1049l")
-  var pane = tui.Pane.new(80, 24, 0)
-  _ = pane.push(drawn)
-  pane.frame(0)
-}
-
-fn last_screen() -> Text { last_frame().text() }
-
 test "on a terminal of 16 colors, no other tile has the cursor's background" {
   run_as_written()
   Env.arguments = ["--seed", "1"]
   Env.vars["TERM"] = each("xterm", "screen", "linux")
-  Stdin.after(1s, "\x1b[C\x1b[C")
+  Stdin.after(1s, right + right)
   Stdin.after(2s, "\x03")
   expect main() == 130
   expect standing_out(looks_on(last_frame())) == "STOP"
@@ -69,7 +79,7 @@ test "Esc cancels a move even if the next key comes right behind it" {
   run_as_written()
   Env.arguments = ["--seed", "1"]
   Stdin.after(1s, "h")
-  Stdin.after(2s, "\x1b" + "\x1b[C")  // Esc, and the right arrow.
+  Stdin.after(2s, escape + right)
   Stdin.after(3s, "\r")
   Stdin.after(4s, "\x03")
   expect main() == 130
@@ -78,8 +88,31 @@ test "Esc cancels a move even if the next key comes right behind it" {
 
 // Every key that the game has, but for Esc and those that quit.
 const other_keys: [Str] = [
-  "\x1b[A", "\x1b[B", "\x1b[C", "\x1b[D", "\x1b[H", "\x1b[F", "\t", "\r", " ", "h", "o", "x", "u",
-  "r", "w", "s", "n", "b", "c", "p", "?", "a", "t", "<", ">",
+  up,
+  down,
+  right,
+  left,
+  home,
+  end,
+  "\t",
+  "\r",
+  " ",
+  "h",
+  "o",
+  "x",
+  "u",
+  "r",
+  "w",
+  "s",
+  "n",
+  "b",
+  "c",
+  "p",
+  "?",
+  "a",
+  "t",
+  "<",
+  ">",
 ]
 
 // Esc is drawn often, since its byte also begins other keys.
@@ -102,7 +135,7 @@ test "each key counts just once, however closely the keys follow each other" (st
   // The same game is played beside the program, with one whole key at a time.
   var app = App(1), session = ui.Session.new((80, 24)), time = 1s
   for (pause, key) in strokes {
-    typed = if key is :other(pick) { other_keys[pick % other_keys.size] } else { "\x1b" }
+    typed = if key is :other(pick) { other_keys[pick % other_keys.size] } else { escape }
     time += pause.time
     Stdin.after(time, typed)
     session.send_keys(typed)

@@ -1,4 +1,4 @@
-// The header, the legend and the rules, on screens of each size. The keys are tested in play/.
+// The header, the legend, the rules and what fits on each screen. The keys are tested in play/.
 import ./play/game { Game, by_hand, end, escape, stuttering_seed }
 import ./screens { in_one_line }
 
@@ -61,4 +61,27 @@ test "the rules and all the keys fit on one screen" {
   expect screen.contains("< >     stretch a code left or right")
   expect screen.contains("cost a star") and screen.contains("sent her price unaided.")
   expect game.screen_after(escape).contains("Message 58d")
+}
+
+test "the header says how much less would beat the clerk, from 78 columns up" {
+  var game = Game()
+  expect game.screen_after("").contains(" 14d less to beat the clerk")
+  expect game.screen_after("h\r").contains(" 4d less to beat the clerk")
+  expect game.screen_after("s").contains("Message 40d + codebook 8d = 48d, or 4s.")
+  expect game.bill_after(escape + "h\r") == game.puzzle().clerks.bill()
+  for columns in [80, 78, 77] {
+    game.session.resize((columns, 24))
+    screen = game.screen_after("")
+    expect screen.contains(" 1d less to beat the clerk") == (columns >= 78)
+    expect screen.contains("PENNIES FOR THE TELEGRAM") == (columns >= 78)
+  }
+}
+
+test "an entry ends with a note of what it saves, from 60 columns up" {
+  var game = Game((60, 24))
+  entry = game.screen_after("h\rh\r").lines().first_where(row => row.contains("ACORN   ="))
+  expect entry?.trim().ends_with("3× saves 10d") == true
+  game.session.resize((59, 24))
+  screen = game.screen_after("")
+  expect screen.contains("ACORN   =") and not screen.contains("×")
 }

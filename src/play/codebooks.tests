@@ -32,3 +32,11 @@ test "closing a codebook goes back to where it was opened" {
   desk = game.screen_after(escape)
   expect desk.contains("Codebook 0d") and game.screen_after("c" + close) == desk
 }
+
+test "in a codebook, the legend says where Esc goes back to" {
+  var game = Game()
+  expect game.screen_after("nsc").replace("\u{a0}", " ").contains("Esc back to the receipt")
+  expect game.screen_after(escape + escape + "c")
+    .replace("\u{a0}", " ")
+    .contains("Esc back to your own")
+}

@@ -1,4 +1,5 @@
 // Moving the cursor, and making, reusing, opening and striking out codes.
+import ../helpers { run_of }
 import ./game { Game, down, end, escape, first_run, left, right, up }
 
 test "the arrows move from tile to tile, and stop at the ends" {
@@ -63,4 +64,29 @@ test "o opens one code tile, and x strikes the code out everywhere" {
   expect game.bill_after("ux") == 58 and game.telegram() == game.puzzle().plain
   expect game.lit_after(left) == "bad"
   expect game.bill_after("u\tx") == 58
+}
+
+test "Enter starts and ends a run as Space does, and Up and Down go from place to place" {
+  var game = Game(), spaced = Game()
+  ticking = game.screen_after(right.repeat(3) + "\r" + right.repeat(6) + "\r")
+  expect ticking == spaced.screen_after(first_run + " ") and ticking.contains("3 of 3 ticked.")
+  places = game.telegram().occurrences(run_of("the new curate has tried to sell"))
+  expect game.screen_after(down + " ").contains("2 of 3 ticked.")
+  expect game.desk().cursor == places[1]
+  for (key, place) in [(down, 2), (down, 2), (up, 1), (up, 0)] {
+    game.press(key)
+    expect game.desk().cursor == places[place]
+  }
+
+  expect game.bill_after("\r") == 54 and game.lit_after("") == "ACORN"
+  expect game.desk().cursor == places[0]
+}
+
+test "the rules can be read in the middle of ticking, and ? goes back to just the same screen" {
+  var game = Game()
+  ticking = game.press(first_run + " " + right + " ")
+  expect ticking.text().contains("2 of 3 ticked.")
+  expect game.screen_after("?").contains("How to play")
+  expect game.press("?").runs() == ticking.runs()
+  expect game.bill_after("\r") == 54
 }

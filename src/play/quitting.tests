@@ -30,6 +30,20 @@ test "quitting asks first if there's unfinished work" {
   expect game.session.has_quit()
 }
 
+test "while q asks, other keys do nothing, Esc stays and a second q quits" {
+  var game = Game()
+  game.code("the prize marrow")
+  desk = game.screen_after("")
+  asking = game.screen_after("q")
+  expect asking.contains("Leave the office?")
+  for key in ["x", "w", "s"] { expect game.screen_after(key) == asking }
+  expect game.screen_after(escape) == desk and desk.contains("Your bill 56d")
+  game.press("q")
+  expect not game.session.has_quit()
+  game.press("q")
+  expect game.session.has_quit()
+}
+
 test "q asks after a wipe, in that round or another" {
   var game = Game()
   game.code("the prize marrow")

@@ -1,5 +1,5 @@
 // Sending a telegram, its stars, and what the postmistress's help costs.
-import ../screens { star_count }
+import ../screens { in_one_line, star_count }
 import ./game { Game, by_hand, escape, home, right }
 
 test "the receipt has the bill, the decoded message and the verdict" {
@@ -20,6 +20,39 @@ test "two short codes beat the clerk's long one, and a dearer try later doesn't 
   expect later.contains("won 1") and later.contains("Won at 44d")
   game.press("q")
   expect game.session.has_quit()
+}
+
+test "an unaided bill between the two prices wins two stars" {
+  var game = Game()
+  expect game.screen_after("n").contains("Clerk 60d   Postmistress 58d")
+  for (phrase, bill) in [
+    ("without so much as asking STOP", 69),
+    ("that dreadful mrs pym has sat on", 65),
+    ("poor cousin mabel has run off with", 61),
+    ("the prize marrow", 59),
+  ] {
+    game.code(phrase)
+    expect game.bill_after("") == bill
+  }
+
+  receipt = game.screen_after("s")
+  expect star_count(receipt) == 2 and receipt.contains("won 1 ·") and not receipt.contains("help")
+  expect in_one_line(receipt.replace("│", ""))
+    .contains("You beat the clerk by 1d! He counts it twice. The postmistress can do better.")
+}
+
+test "a helped bill that beats the postmistress earns four stars, and is still a helped win" {
+  var game = Game(seed: 329)
+  expect game.screen_after("nn").contains("Clerk 57d   Postmistress 55d")
+  expect game.screen_after("tt").contains("5 steps are left")
+  expect game.bill_after("\r" + "t\r".repeat(4)) == 55 and game.bill_after("h\r") == 54
+  receipt = game.screen_after("s")
+  expect star_count(receipt) == 4 and receipt.contains("won 1 (1 with help) ·")
+  expect in_one_line(receipt.replace("│", ""))
+    .contains("You beat the clerk by 3d, and the postmistress too! She offers you his job.")
+  expect receipt.contains("The postmistress helped you")
+  fourth = game.screen_after("n")
+  expect fourth.contains("No. 4 ") and fourth.contains("Codebook 0d")
 }
 
 test "p is refused before sending, warns after it, and then costs a star" {
