@@ -24,14 +24,15 @@ pub table Aid | key: Char {
   codebook    | 'p'
 }
 
-pub type Verdict = dearer | tied | beat_clerk | matched_record | beat_record
+pub type Verdict = dearer | tied | beat_clerk | matched_postmistress | beat_postmistress
 
 pub fn verdict(bill: Int, puzzle: Puzzle) -> Verdict {
-  claim (result is :beat_clerk | :matched_record | :beat_record) == (bill < puzzle.clerks.bill())
+  claim (result is :beat_clerk | :matched_postmistress | :beat_postmistress)
+    == (bill < puzzle.clerks.bill())
 
-  (clerks, record) = (puzzle.clerks.bill(), puzzle.record.bill())
-  if bill < record { return :beat_record }
-  if bill == record { return :matched_record }
+  (clerks, hers) = (puzzle.clerks.bill(), puzzle.hers.bill())
+  if bill < hers { return :beat_postmistress }
+  if bill == hers { return :matched_postmistress }
   if bill < clerks { return :beat_clerk }
   if bill == clerks { :tied } else { :dearer }
 }
@@ -53,17 +54,17 @@ pub type Round {
   // Her marks are never for an earlier telegram.
   claim if @desk.opinion is some(given) {
     every number: Size {
-      given.kept.has(number) == deserves_keeping(@desk.telegram, @puzzle.record, number)
+      given.kept.has(number) == deserves_keeping(@desk.telegram, @puzzle.hers, number)
     }
   }
   // Until there's help, every bill counts as unaided.
   claim if not @is_helped { @best_unaided == @best and not @was_sent_with_help }
   // A round that's been sent unaided at her price is never charged for.
-  claim if @is_helped and @best_unaided is some(bill) { bill > price(@puzzle.record) }
+  claim if @is_helped and @best_unaided is some(bill) { bill > price(@puzzle.hers) }
 
 // Whether the star has been paid, or needn't be.
 spec fn may_be_shown_help(round: Round) -> Bool {
-  round.is_helped or (round.best_unaided is some(bill) and bill <= price(round.puzzle.record))
+  round.is_helped or (round.best_unaided is some(bill) and bill <= price(round.puzzle.hers))
 }
 
 fn Round.new(seed: u32, index: Size) -> Round {
@@ -78,9 +79,7 @@ fn Round.is_won_unaided(self) -> Bool {
 }
 
 // A player who has matched the postmistress alone has nothing left to be given away.
-fn Round.is_help_free(self) -> Bool {
-  @best_unaided is some(bill) and bill <= @puzzle.record.bill()
-}
+fn Round.is_help_free(self) -> Bool { @best_unaided is some(bill) and bill <= @puzzle.hers.bill() }
 
 pub type App {
   pub readonly seed: u32,
@@ -95,7 +94,7 @@ pub type App {
   // A codebook that's on show is the one behind that rival's price in this round.
   claim if @screen is :book(rival, book, _) {
     puzzle = @rounds[@current].puzzle
-    identical(book.telegram, if rival is :clerk { puzzle.clerks } else { puzzle.record })
+    identical(book.telegram, if rival is :clerk { puzzle.clerks } else { puzzle.hers })
   }
   // Her codebook is never on show before a try, or in a round that could still gain by it unpaid.
   claim if @screen is :book(:postmistress, _, _) {
@@ -141,7 +140,7 @@ pub fn App.move_cursor(edit self, motion: Motion) {
 // Does something at the player's own desk.
 pub fn App.act(edit self, action: Action) {
   edit round = @rounds[@current]
-  round.desk.apply(action, round.puzzle.record)
+  round.desk.apply(action, round.puzzle.hers)
 }
 
 // Comes before every key, which is none if it isn't a character. A notice lasts until the next key,
@@ -218,15 +217,15 @@ pub fn App.ask_for_lesson(edit self) {
   claim identical(@round().desk.telegram, (old self).round().desk.telegram)
 
   // No step is shown unpaid.
-  claim if price(@round().desk.telegram) <= price(@round().puzzle.record) {
+  claim if price(@round().desk.telegram) <= price(@round().puzzle.hers) {
     @round().is_helped == (old self).round().is_helped
   } else {
     Desk.teach.calls.size == if may_be_shown_help(@round()) { 1 } else { 0 }
   }
 
-  if has_reached(@round().desk.telegram, @round().puzzle.record) or @ask_for_help(:step) {
+  if has_reached(@round().desk.telegram, @round().puzzle.hers) or @ask_for_help(:step) {
     edit round = @rounds[@current]
-    round.desk.teach(round.puzzle.record)
+    round.desk.teach(round.puzzle.hers)
   }
 }
 
@@ -242,7 +241,7 @@ pub fn App.open_book(edit self, rival: Rival) {
 
   book = Desk(match rival {
     :clerk => @round().puzzle.clerks
-    :postmistress => @round().puzzle.record
+    :postmistress => @round().puzzle.hers
   })
 
   @screen = :book(rival, book, if @screen is :receipt { :receipt } else { :desk })
@@ -254,7 +253,7 @@ pub fn App.close_book(edit self) {
 
 test "the verdict goes by both prices" {
   puzzle = Puzzle(1, 1)
-  (clerks, record) = (puzzle.clerks.bill(), puzzle.record.bill())
-  verdicts = [clerks + 1, clerks, clerks - 1, record, record - 1].map(bill => verdict(bill, puzzle))
+  (clerks, hers) = (puzzle.clerks.bill(), puzzle.hers.bill())
+  verdicts = [clerks + 1, clerks, clerks - 1, hers, hers - 1].map(bill => verdict(bill, puzzle))
   expect verdicts == Verdict.all
 }

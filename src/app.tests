@@ -60,10 +60,10 @@ test "a player who copies the postmistress's codebook wins the round at her pric
   set_time_limit(300s)
   index = level % 6
   var app = App { seed, rounds: [Round(seed, index)] }
-  record = copy app.round().puzzle.record
-  app.copy_out(record)
+  hers = copy app.round().puzzle.hers
+  app.copy_out(hers)
   app.send()
-  expect app.round().best == record.bill() and app.wins() == 1
+  expect app.round().best == hers.bill() and app.wins() == 1
 }
 
 // Whole jobs in a sitting of two rounds. A near win is between the two rivals' prices.
@@ -102,8 +102,8 @@ test "warnings, receipts and wins agree with a ledger of what was shown and sent
   set_time_limit(300s)
   var app = App { seed: 1, rounds: two_rounds() }, ledgers = [Ledger {}, Ledger {}]
   var warned: Aid? = none
-  record = copy app.round().puzzle.record
-  (clerks, hers) = (97, 94)
+  hers = copy app.round().puzzle.hers
+  (clerks_price, her_price) = (97, 94)
   for deed in deeds {
     edit ledger = ledgers[app.current]
     bill = app.round().desk.telegram.bill()
@@ -115,7 +115,7 @@ test "warnings, receipts and wins agree with a ledger of what was shown and sent
     match deed {
       :win | :near_win => {
         app.act(:wipe)
-        app.copy_out(record)
+        app.copy_out(hers)
         if deed is :near_win { app.strike_cheapest() }
       }
       :wipe => app.act(:wipe)
@@ -127,8 +127,9 @@ test "warnings, receipts and wins agree with a ledger of what was shown and sent
         app.show_desk()
       }
       :ask(aid) | :ask_twice(aid) => for _ in 0..if deed is :ask(_) { 1 } else { 2 } {
-        has_something = if aid is :step { bill > hers } else { not ledger.sent.is_empty() }
-        is_charged = has_something and not ledger.is_helped and not ledger.has_sent_unaided(hers)
+        has_something = if aid is :step { bill > her_price } else { not ledger.sent.is_empty() }
+        is_charged =
+          has_something and not ledger.is_helped and not ledger.has_sent_unaided(her_price)
         only_warns = is_charged and warned != aid
         expect app.is_shown(aid) == (has_something and not only_warns)
         expect app.round().desk.notice.contains("costs a star") == only_warns
@@ -139,15 +140,15 @@ test "warnings, receipts and wins agree with a ledger of what was shown and sent
       :switch => if app.current == 0 { app.next_round() } else { app.previous_round() }
     }
 
-    won = ledgers.filter(round => round.sent.any(((sent, _)) => sent < clerks))
+    won = ledgers.filter(round => round.sent.any(((sent, _)) => sent < clerks_price))
     expect app.wins() == won.size
-    expect app.helped_wins() == won.count(round => not round.has_sent_unaided(clerks - 1))
+    expect app.helped_wins() == won.count(round => not round.has_sent_unaided(clerks_price - 1))
   }
 }
 
 test "a round that was won before the help isn't counted apart, though its later bills are helped" {
   var app = App { seed: 1, rounds: two_rounds() }
-  app.copy_out(copy app.round().puzzle.record)
+  app.copy_out(copy app.round().puzzle.hers)
   app.strike_cheapest()
   app.send()
   expect app.round().best == 95 and not app.is_shown(:step) and app.is_shown(:step)

@@ -43,33 +43,33 @@ fn lit(color: u8) -> Style {
 }
 
 // A run of tiles that stands out. Its brackets say the same as its color does.
-type Mark { place: Place, size: Size, style: Style, brackets: (Char, Char) }
+type Highlight { place: Place, size: Size, style: Style, brackets: (Char, Char) }
 
 const no_brackets = (' ', ' ')
 
 fn tinted(color: u8) -> Style { Style { color: :numbered(16), background: :numbered(color) } }
 
-fn offered(place: Place, size: Size, style: Style = tinted(117)) -> Mark {
-  Mark { place, size, style, brackets: ('(', ')') }
+fn offered(place: Place, size: Size, style: Style = tinted(117)) -> Highlight {
+  Highlight { place, size, style, brackets: ('(', ')') }
 }
 
 // The underline shows on a terminal without colors, even where a place has lost its brackets. The
 // Linux console draws it as cyan text, which has to be bold to be read on green.
 const to_replace = Style { ..tinted(114), underline: true, bold: true }
 
-fn ticked(place: Place, size: Size, style: Style = to_replace) -> Mark {
-  Mark { place, size, style, brackets: ('[', ']') }
+fn ticked(place: Place, size: Size, style: Style = to_replace) -> Highlight {
+  Highlight { place, size, style, brackets: ('[', ']') }
 }
 
-// The mark at the cursor, and then the others in reading order. They may overlap.
-fn marks(desk: Desk) -> List<Mark> {
+// The highlight at the cursor, and then the others in reading order. They may overlap.
+fn highlights(desk: Desk) -> List<Highlight> {
   if desk.selection() is some((place, run)) {
     echoes = desk.telegram.occurrences(run).map(other => offered(other, run.size))
     return [ticked(place, run.size, lit(214))] + echoes
   }
 
   :choosing(choice) = desk.mode
-    else return [Mark { place: desk.cursor, size: 1, style: lit(214), brackets: no_brackets }]
+    else return [Highlight { place: desk.cursor, size: 1, style: lit(214), brackets: no_brackets }]
 
   size = choice.run.size
   at_cursor = if choice.is_ticked(desk.cursor) {
@@ -85,34 +85,39 @@ fn marks(desk: Desk) -> List<Mark> {
   [at_cursor] + others
 }
 
-// Orders the marks from front to back. One that's partly hidden keeps only its style, so that every
-// bracket is closed before the next opens.
-fn layered(marked: [Mark]) -> List<Mark> {
-  var whole = List<Mark>(), behind = List<Mark>()
-  for mark in marked {
-    if whole.any(other => other.covers(mark.place) or mark.covers(other.place)) {
-      behind.push(Mark { ..mark, brackets: no_brackets })
+// Orders the highlights from front to back. One that's partly hidden keeps only its style, so that
+// every bracket is closed before the next opens.
+fn layered(all: [Highlight]) -> List<Highlight> {
+  var whole = List<Highlight>(), behind = List<Highlight>()
+  for highlight in all {
+    if whole.any(other => other.covers(highlight.place) or highlight.covers(other.place)) {
+      behind.push(Highlight { ..highlight, brackets: no_brackets })
     } else {
-      whole.push(mark)
+      whole.push(highlight)
     }
   }
 
   whole + behind
 }
 
-fn Mark.covers(self, place: Place) -> Bool {
+fn Highlight.covers(self, place: Place) -> Bool {
   place.line == @place.line and @place.start <= place.start < @place.start + @size
 }
 
-fn draw_tile(edit frame: Frame, row: Int, telegram: Telegram, cell: Cell, marked: [Mark]) {
+fn draw_tile(edit frame: Frame, row: Int, telegram: Telegram, cell: Cell, layers: [Highlight]) {
   start = cell.place.start
   tile = telegram.tiles(cell.place.line)[start]
-  mark = marked.first_where(other => other.covers(cell.place))
+  highlight = layers.first_where(other => other.covers(cell.place))
     else return frame.put(cell.column, row, " {tile.label()} ", tile_style(tile, start))
 
-  opening = if start == mark.place.start { mark.brackets.0 } else { ' ' }
-  closing = if start == mark.place.start + mark.size - 1 { mark.brackets.1 } else { ' ' }
-  frame.put(cell.column, row, "{opening}{tile.label()}{closing}", mark.style)
+  opening = if start == highlight.place.start { highlight.brackets.0 } else { ' ' }
+  closing = if start == highlight.place.start + highlight.size - 1 {
+    highlight.brackets.1
+  } else {
+    ' '
+  }
+
+  frame.put(cell.column, row, "{opening}{tile.label()}{closing}", highlight.style)
 }
 
 fn draw_heading(edit frame: Frame, row: Int, title: Str, pennies: Int) {
@@ -144,27 +149,27 @@ fn draw_entry_margins(edit frame: Frame, row: Int, telegram: Telegram, number: S
 }
 
 // The postmistress's marks. A sign fits in the margin at any width, and the heading explains it.
-table Grade | sign: Str | color: Color {
-  keep      | "✓"       | :green
-  strike    | "✗"       | :red
+table Mark | sign: Str | color: Color {
+  keep     | "✓"       | :green
+  strike   | "✗"       | :red
 }
 
-fn Grade.style(self) -> Style { Style { color: @color, bold: true } }
+fn Mark.style(self) -> Style { Style { color: @color, bold: true } }
 
-fn draw_grade(edit frame: Frame, row: Int, opinion: Opinion, number: Size) {
-  grade: Grade = if opinion.kept.has(number) { :keep } else { :strike }
-  frame.put(0, row, grade.sign, grade.style())
+fn draw_mark(edit frame: Frame, row: Int, opinion: Opinion, number: Size) {
+  mark: Mark = if opinion.kept.has(number) { :keep } else { :strike }
+  frame.put(0, row, mark.sign, mark.style())
 }
 
 fn draw_codebook_heading(edit frame: Frame, row: Int, desk: Desk) {
   draw_heading(edit frame, row, "Codebook", desk.telegram.codebook_cost())
   if desk.opinion is none or desk.telegram.entries.is_empty() { return }
-  for grade in Grade.all { frame.append(" {grade.sign} {grade.name} ", grade.style()) }
+  for mark in Mark.all { frame.append(" {mark.sign} {mark.name} ", mark.style()) }
 }
 
 pub fn draw(edit frame: Frame, desk: Desk) {
   telegram = desk.telegram
-  marked = layered(marks(desk))
+  layers = layered(highlights(desk))
   rows = layout.rows(telegram, frame.columns, frame.rows)
   first = layout.first_visible(rows.size, layout.locate(rows, desk.cursor).0, frame.rows)
   for at, row in rows[first..].first_items(frame.rows) {
@@ -175,10 +180,10 @@ pub fn draw(edit frame: Frame, desk: Desk) {
       :tiles(cells) => {
         if cells[0].place.line is :entry(number) and cells[0].place.start == 0 {
           draw_entry_margins(edit frame, at, telegram, number)
-          if desk.opinion is some(opinion) { draw_grade(edit frame, at, opinion, number) }
+          if desk.opinion is some(opinion) { draw_mark(edit frame, at, opinion, number) }
         }
 
-        for cell in cells { draw_tile(edit frame, at, telegram, cell, marked) }
+        for cell in cells { draw_tile(edit frame, at, telegram, cell, layers) }
       }
     }
   }

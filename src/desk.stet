@@ -313,21 +313,22 @@ fn Desk.spell_out(edit self) {
   @telegram.spell_out(code.number, @cursor)
 }
 
-// In the codebook that's the entry that the cursor is in, even if it's on another code's tile.
-pub fn Desk.code_to_strike(self) -> Size? {
+// The code that the player is looking at. In the message that's the cursor's tile. In the codebook
+// it's the entry that the cursor is in, even if it's on another code's tile.
+pub fn Desk.code_in_focus(self) -> Size? {
   if @cursor.line is :entry(number) { return number }
   if @tile() is :code(code) { code.number } else { none }
 }
 
 fn Desk.strike(edit self) {
-  claim if (old self).code_to_strike() is some(number) {
+  claim if (old self).code_in_focus() is some(number) {
     is_struck(old @telegram, @telegram, number)
       and price(@telegram) == price(old @telegram) + code_worth(old @telegram, number)
   } else {
     identical(@telegram, old @telegram)
   }
 
-  number = @code_to_strike() else {
+  number = @code_in_focus() else {
     @notice = "Go to a code tile or to its entry in the codebook, to strike it out."
     return
   }
@@ -471,7 +472,7 @@ spec fn is_set_up_for(desk: Desk, hint: Hint) -> Bool {
       and not choice.move().places.is_empty()
       and move_saving(desk.telegram, choice.move()) == hint.saving
     :strike(number) => desk.mode is :browsing
-      and desk.code_to_strike() == number
+      and desk.code_in_focus() == number
       and desk.telegram.entries.has(number)
       and -code_worth(desk.telegram, number) == hint.saving
     :spell_out(_, place) =>

@@ -51,7 +51,8 @@ fn wanted_spans(mine: Telegram, hers: Telegram, line: Line) -> List<Span> {
   }
 }
 
-fn code_to_strike(mine: Telegram, hers: Telegram) -> Size? {
+// The highest code that she wouldn't keep.
+fn rejected_code(mine: Telegram, hers: Telegram) -> Size? {
   for line in mine.lines() {
     if line is :entry(number) and not is_kept(mine, hers, number) { return number }
   }
@@ -111,7 +112,7 @@ fn next_step(mine: Telegram, hers: Telegram) -> Hint {
   claim is_true_quote(mine, result)
   claim if result.advice is :strike(number) { not deserves_keeping(mine, hers, number) }
 
-  if code_to_strike(mine, hers) is some(number) {
+  if rejected_code(mine, hers) is some(number) {
     return Hint { advice: :strike(number), saving: -mine.worth(number) }
   }
 

@@ -92,16 +92,16 @@ test "on real puzzles, the postmistress's steps lead to her price from whatever 
 ) {
   set_time_limit(300s)
   puzzle = Puzzle(seed, level % 6)
-  take_lessons(puzzle.plain, puzzle.record)
-  take_lessons(puzzle.clerks, puzzle.record)
+  take_lessons(puzzle.plain, puzzle.hers)
+  take_lessons(puzzle.clerks, puzzle.hers)
   for (start, steps) in tries {
     var mine = copy match start {
       :plain => puzzle.plain
       :clerks => puzzle.clerks
-      :hers => puzzle.record
+      :hers => puzzle.hers
     }
 
     for step in steps { take_step(edit mine, step) }
-    take_lessons(mine, puzzle.record)
+    take_lessons(mine, puzzle.hers)
   }
 }

@@ -87,33 +87,8 @@ test "Esc cancels a move even if the next key comes right behind it" {
 }
 
 // Every key that the game has, but for Esc and those that quit.
-const other_keys: [Str] = [
-  up,
-  down,
-  right,
-  left,
-  home,
-  end,
-  "\t",
-  "\r",
-  " ",
-  "h",
-  "o",
-  "x",
-  "u",
-  "r",
-  "w",
-  "s",
-  "n",
-  "b",
-  "c",
-  "p",
-  "?",
-  "a",
-  "t",
-  "<",
-  ">",
-]
+const other_keys: List<Text> = [up, down, right, left, home, end].map(key => "{key}")
+  + "\t\r hoxurwsnbcp?at<>".char_list().map(key => "{key}")
 
 // Esc is drawn often, since its byte also begins other keys.
 type Key = escape | other(u8)

@@ -9,12 +9,12 @@ import ./telegram { Telegram, price }
 pub type Puzzle {
   pub readonly plain: Telegram,
   pub readonly clerks: Telegram,
-  pub readonly record: Telegram,  // The postmistress's.
+  pub readonly hers: Telegram,  // The postmistress's.
 }
-  claim @clerks.original == @plain.original and @record.original == @plain.original
-  claim price(@record) < price(@clerks)
+  claim @clerks.original == @plain.original and @hers.original == @plain.original
+  claim price(@hers) < price(@clerks)
 
-// `margin` is how many pennies the record has to be below the clerk's price, at least.
+// `margin` is how many pennies her price has to be below the clerk's, at least.
 data Level { sentences: Int, margin: Int } where margin >= 1
 
 table level(round: Size) -> Level {
@@ -34,17 +34,17 @@ pub fn Puzzle.new(seed: u32, round: Size) -> Puzzle {
   loop {
     plain = Telegram(aunt.compose(edit rng, wanted.sentences))
     clerks = clerk.shorten(plain)
-    record = postmistress.shorten(plain)
-    if clerks.bill() - record.bill() >= wanted.margin { return Puzzle { plain, clerks, record } }
+    hers = postmistress.shorten(plain)
+    if clerks.bill() - hers.bill() >= wanted.margin { return Puzzle { plain, clerks, hers } }
   }
 }
 
 test "every level has a puzzle, whose codebooks both read back as its message" {
   round = each(0..7)
   puzzle = Puzzle(each(u32(0), u32.max_value()), round)
-  expect puzzle.record.bill() + level(round).margin <= puzzle.clerks.bill() < puzzle.plain.bill()
+  expect puzzle.hers.bill() + level(round).margin <= puzzle.clerks.bill() < puzzle.plain.bill()
   expect puzzle.clerks.read_back() == puzzle.plain.original
-  expect puzzle.record.read_back() == puzzle.plain.original
+  expect puzzle.hers.read_back() == puzzle.plain.original
 }
 
 test "the seed and the round decide the message" {

@@ -12,12 +12,12 @@ fn in_shillings(pennies: Int) -> Text {
 expect in_shillings(45) == "3s 9d" and in_shillings(48) == "4s"
 
 table stars(verdict: Verdict, is_helped: Bool) -> Str {
-  :dearer         | _     => "☆☆☆"
-  :tied           | _     => "★☆☆"
-  :beat_clerk     | _     => "★★☆"
-  :matched_record | true  => "★★☆"
-  :matched_record | false => "★★★"
-  :beat_record    | _     => "★★★★"
+  :dearer               | _     => "☆☆☆"
+  :tied                 | _     => "★☆☆"
+  :beat_clerk           | _     => "★★☆"
+  :matched_postmistress | true  => "★★☆"
+  :matched_postmistress | false => "★★★"
+  :beat_postmistress    | _     => "★★★★"
 }
 
 test "a helped bill earns two stars at most, unless it beats the postmistress" {
@@ -32,9 +32,9 @@ fn remark(verdict: Verdict, bill: Int, puzzle: Puzzle) -> Text {
     :tied => "A tie with the clerk. He always grabs the biggest saving first. Must you?"
     :beat_clerk =>
       "You beat the clerk by {gap}d! He counts it twice. The postmistress can do better."
-    :matched_record =>
+    :matched_postmistress =>
       "You beat the clerk by {gap}d, and matched the postmistress. She offers you a biscuit."
-    :beat_record =>
+    :beat_postmistress =>
       "You beat the clerk by {gap}d, and the postmistress too! She offers you his job."
   }
 }

@@ -19,7 +19,7 @@ pub fn of(desk: Desk) -> List<Run> {
 }
 
 fn browsing(desk: Desk) -> List<Run> {
-  number = desk.code_to_strike() else {
+  number = desk.code_in_focus() else {
     text = if desk.telegram.entries.is_empty() {
       "A penny a word! Find a phrase that repeats, and press Space on its first tile."
     } else {

@@ -186,7 +186,7 @@ fn prices(round: Round, columns: Size) {
   (bill, clerks) = (round.desk.telegram.bill(), round.puzzle.clerks.bill())
   color: tui.Color = if bill < clerks { :green } else { :usual }
   own = "Your bill {bill}d   "
-  rivals = "Clerk {clerks}d   Postmistress {round.puzzle.record.bill()}d"
+  rivals = "Clerk {clerks}d   Postmistress {round.puzzle.hers.bill()}d"
   has_room = own.size + rivals.size + 2 <= columns
   ui.row(padding: (1, 0), () => {
     ui.label(own, style: Style { color, bold: true })

@@ -24,7 +24,7 @@ fn Game.take_her_steps(edit self) -> ignorable List<Text> {
   }
 
   expect counts == List.filled_by(counts.size, taken => counts.size - taken)
-  expect counted_bill(@telegram()) <= counted_bill(@puzzle().record)
+  expect counted_bill(@telegram()) <= counted_bill(@puzzle().hers)
   sayings
 }
 

@@ -35,7 +35,7 @@ table Press     | keys: Text {
   next          | "n"
   back          | "b"
   clerks_book   | "c"
-  record_book   | "p"
+  her_book      | "p"
   help          | "?"
 }
 
@@ -91,8 +91,8 @@ test "prices and quotes on the screen are true, and each round keeps its own wor
     }
 
     expect game.telegram() == work.now
-    (clerks, record) = (counted_bill(game.puzzle().clerks), counted_bill(game.puzzle().record))
-    prices = "Your bill {counted_bill(work.now)}d   Clerk {clerks}d   Postmistress {record}d"
+    (clerks, hers) = (counted_bill(game.puzzle().clerks), counted_bill(game.puzzle().hers))
+    prices = "Your bill {counted_bill(work.now)}d   Clerk {clerks}d   Postmistress {hers}d"
     screen = game.screen_after("")
     expect screen.contains(prices) and screen.contains("No. {current + 1} ")
   }
@@ -113,7 +113,7 @@ test "the board shows just the telegram that's paid for, whether it's the player
 
   // Only the header and a heading come before the tiles, and for a rival the banner.
   expect board_rows(own)[0] == 3
-  for (keys, rivals) in [(Text("c"), puzzle.clerks), (escape + "sp", puzzle.record)] {
+  for (keys, rivals) in [(Text("c"), puzzle.clerks), (escape + "sp", puzzle.hers)] {
     var screen = game.screen_after(keys)
     if screen.contains("Press p again") { screen = game.screen_after("p") }
     expect tiles_on(screen) == written(rivals) and board_rows(screen)[0] == 4
