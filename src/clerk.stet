@@ -1,8 +1,20 @@
 // The clerk. He always takes the largest saving in sight and never looks ahead, which is how he can
 // be beaten.
-import ./advice { Hint, follow, is_true_quote }
+import ./advice { Advice, follow, is_true_quote }
 import ./telegram { Move, Place, Telegram, are_apart, is_clear_of, is_legal, move_saving, price }
 import ./tiles { Tile }
+
+// He never has a tile opened, since that can't save anything.
+pub type Tip = encode(Move) | strike(Size)
+
+pub data Hint { tip: Tip, saving: Int }
+
+pub fn Hint.advice(self) -> Advice {
+  match @tip {
+    :encode(move) => Advice { change: :encode(move), saving: @saving }
+    :strike(number) => Advice { change: :strike(number), saving: @saving }
+  }
+}
 
 // Keeps each of the candidates that's an occurrence of the run and is clear of those already kept.
 // In reading order, that keeps as many as there can be.
@@ -60,7 +72,7 @@ pub fn paying_moves(telegram: Telegram) -> List<Move> {
 }
 
 spec fn is_honest(telegram: Telegram, hint: Hint) -> Bool {
-  hint.saving > 0 and is_true_quote(telegram, hint)
+  hint.saving > 0 and is_true_quote(telegram, hint.advice())
 }
 
 // The largest saving from making, reusing or striking out one code, or none if that saves nothing.
@@ -70,12 +82,12 @@ pub fn hint(telegram: Telegram) -> Hint? {
 
   var best: Hint? = none
   if paying_moves(telegram).max_by(move => telegram.saving(move)) is some(move) {
-    best = Hint { advice: :encode(move), saving: telegram.saving(move) }
+    best = Hint { tip: :encode(move), saving: telegram.saving(move) }
   }
 
   for number, _ in telegram.entries {
     saving = -telegram.worth(number)
-    if saving > (best?.saving else 0) { best = Hint { advice: :strike(number), saving } }
+    if saving > (best?.saving else 0) { best = Hint { tip: :strike(number), saving } }
   }
 
   best
@@ -84,7 +96,7 @@ pub fn hint(telegram: Telegram) -> Hint? {
 // No tile is counted in two of a hint's places.
 pub proof fn hints_never_overlap(telegram: Telegram, first: Size, second: Size, tile: Size) {
   claim if hint(telegram) is some(given)
-      and given.advice is :encode(move)
+      and given.tip is :encode(move)
       and first < second < move.places.size {
     not (move.places[first].line == move.places[second].line
       and move.places[first].start <= tile < move.places[first].start + move.run.size
@@ -97,7 +109,7 @@ pub fn shorten(telegram: Telegram) -> Telegram {
   claim result.original == telegram.original and price(result) <= price(telegram)
 
   var shortened = telegram
-  while hint(shortened) is some(next) { follow(edit shortened, next) }
+  while hint(shortened) is some(next) { follow(edit shortened, next.advice()) }
 
   shortened
 }

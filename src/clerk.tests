@@ -1,4 +1,3 @@
-import ./advice { Advice }
 import ./helpers { Steps, in_entry, in_message, plain, run_of, take_step, written }
 
 test "a stutter is only counted where it doesn't overlap" {
@@ -6,7 +5,7 @@ test "a stutter is only counted where it doesn't overlap" {
   expect hint(plain("a a a a a a")) is none
 
   move = Move { run: run_of("a a a"), places: [in_message(0), in_message(3), in_message(6)] }
-  expect hint(plain("a a a a a a a a a")) == Hint { advice: :encode(move), saving: 2 }
+  expect hint(plain("a a a a a a a a a")) == Hint { tip: :encode(move), saving: 2 }
 }
 
 test "there's no hint for an empty message, or one whose repeats only break even" {
@@ -17,28 +16,28 @@ test "the clerk points out a place where an existing code would do" {
   var telegram = plain("a b c x a b c y a b c")
   telegram.encode(Move { run: run_of("a b c"), places: [in_message(0), in_message(4)] })
   move = Move { run: run_of("a b c"), places: [in_message(4)] }
-  expect hint(telegram) == Hint { advice: :encode(move), saving: 2 }
+  expect hint(telegram) == Hint { tip: :encode(move), saving: 2 }
 }
 
 test "the clerk points out a code that doesn't pay" {
   var telegram = plain("a b c")
   telegram.encode(Move { run: run_of("a b"), places: [in_message(0)] })
-  expect hint(telegram) == Hint { advice: :strike(0), saving: 2 }
+  expect hint(telegram) == Hint { tip: :strike(0), saving: 2 }
 }
 
 test "the clerk weighs using a code that's lying unused against striking it out" {
-  (text, advice, saving) = each(
-    ("a b c x", Advice.strike(0), 4),
+  (text, tip, saving) = each(
+    ("a b c x", Tip.strike(0), 4),
     (
       "a b c x a b c",
-      Advice.encode(Move { run: run_of("a b c"), places: [in_message(0), in_message(4)] }),
+      Tip.encode(Move { run: run_of("a b c"), places: [in_message(0), in_message(4)] }),
       4,
     ),
   )
   var telegram = plain(text)
   telegram.encode(Move { run: run_of("a b c"), places: [in_message(0)] })
   telegram.spell_out(0, in_message(0))
-  expect hint(telegram) == Hint { advice, saving }
+  expect hint(telegram) == Hint { tip, saving }
 }
 
 test "the clerk finds a place for a code inside another's definition" {
@@ -50,7 +49,7 @@ test "the clerk finds a place for a code inside another's definition" {
   })
 
   move = Move { run: run_of("a b c"), places: [in_entry(0, 0)] }
-  expect hint(telegram) == Hint { advice: :encode(move), saving: 2 }
+  expect hint(telegram) == Hint { tip: :encode(move), saving: 2 }
 }
 
 test "the clerk's codes contain each other" {
@@ -108,7 +107,7 @@ fn expect_best_hints(take telegram: Telegram) {
   while hint(telegram) is some(given) {
     expect given.saving == largest_saving(telegram)
     before = telegram.bill()
-    follow(edit telegram, given)
+    follow(edit telegram, given.advice())
     expect telegram.bill() == before - given.saving
   }
 

@@ -1,5 +1,5 @@
 // The player's work on one telegram. This module knows nothing about the screen.
-import ./advice { Hint, is_true_quote }
+import ./advice { Advice, is_true_quote }
 import ./choice { Choice, share_a_tile }
 import ./clerk
 import ./lesson { Lesson }
@@ -461,31 +461,31 @@ fn Desk.wipe(edit self) {
   @notice = "A clean form. Press u if you want your codes back."
 }
 
-// Whether Enter would make just the hint's move, x would strike out just its code, or o would open
+// Whether Enter would make just the advised move, x would strike out just its code, or o would open
 // just its tile, for the saving that it states. The claims on `confirm`, `strike` and `spell_out`
 // say what those keys then do.
-spec fn is_set_up_for(desk: Desk, hint: Hint) -> Bool {
-  match hint.advice {
+spec fn is_set_up_for(desk: Desk, advice: Advice) -> Bool {
+  match advice.change {
     :encode(move) => desk.mode is :choosing(choice)
       and choice.run == move.run
       and (every place: Place { choice.move().places.has(place) == move.places.has(place) })
       and not choice.move().places.is_empty()
-      and move_saving(desk.telegram, choice.move()) == hint.saving
+      and move_saving(desk.telegram, choice.move()) == advice.saving
     :strike(number) => desk.mode is :browsing
       and desk.code_in_focus() == number
       and desk.telegram.entries.has(number)
-      and -code_worth(desk.telegram, number) == hint.saving
+      and -code_worth(desk.telegram, number) == advice.saving
     :spell_out(_, place) =>
-      desk.mode is :browsing and desk.cursor == place and is_true_quote(desk.telegram, hint)
+      desk.mode is :browsing and desk.cursor == place and is_true_quote(desk.telegram, advice)
   }
 }
 
-// Sets a hint up, so that one more key takes it.
-fn Desk.set_up(edit self, hint: Hint) {
-  proved require is_true_quote(@telegram, hint)
-  claim identical(@telegram, old @telegram) and is_set_up_for(self, hint)
+// Sets advice up, so that one more key takes it.
+fn Desk.set_up(edit self, advice: Advice) {
+  proved require is_true_quote(@telegram, advice)
+  claim identical(@telegram, old @telegram) and is_set_up_for(self, advice)
 
-  match hint.advice {
+  match advice.change {
     :encode(move) => {
       @cursor = move.places[0]
       @mode = :choosing(Choice.of_move(move, @telegram.occurrences(move.run)))
@@ -503,7 +503,7 @@ fn Desk.set_up(edit self, hint: Hint) {
 
 fn Desk.ask_for_hint(edit self, hers: Telegram) {
   claim identical(@telegram, old @telegram)
-  claim if clerk.hint(old @telegram) is some(given) { is_set_up_for(self, given) }
+  claim if clerk.hint(old @telegram) is some(given) { is_set_up_for(self, given.advice()) }
 
   hint = clerk.hint(@telegram) else {
     pointer = if has_reached(@telegram, hers) {
@@ -516,8 +516,8 @@ fn Desk.ask_for_hint(edit self, hers: Telegram) {
     return
   }
 
-  @set_up(hint)
-  @notice = match hint.advice {
+  @set_up(hint.advice())
+  @notice = match hint.tip {
     :encode(move) => {
       places = move.places.size.with_noun("place", "places")
       "The clerk taps the form. “Code this in {places}, and you'll save {hint.saving}d.”"
@@ -526,7 +526,6 @@ fn Desk.ask_for_hint(edit self, hers: Telegram) {
       name = tiles.code_word(number)
       "The clerk tuts. “Strike out {name} with x, and you'll save {hint.saving}d.”"
     }
-    :spell_out(_, _) => panic("opening a tile never saves anything")
   }
 }
 
@@ -551,7 +550,7 @@ fn Desk.ask_for_opinion(edit self, hers: Telegram) {
 
 // What matters comes first, since a narrow screen cuts off the end.
 fn describe_lesson(telegram: Telegram, given: Lesson) -> Text {
-  instruction = match given.hint.advice {
+  instruction = match given.step.change {
     :encode(move) => {
       verb = if telegram.code_for(move.run) is none { "make" } else { "reuse" }
       "Press Enter to {verb} {tiles.code_word(telegram.number_for(move.run))}"
@@ -560,7 +559,7 @@ fn describe_lesson(telegram: Telegram, given: Lesson) -> Text {
     :spell_out(number, _) => "Press o to open this {tiles.code_word(number)}"
   }
 
-  saving = given.hint.saving
+  saving = given.step.saving
   effect: Text = match saving.sign() {
     1 => "saves {saving}d"
     0 => "saves nothing"
@@ -575,7 +574,7 @@ fn describe_lesson(telegram: Telegram, given: Lesson) -> Text {
 pub fn Desk.teach(edit self, hers: Telegram) {
   claim identical(@telegram, old @telegram)
   claim if lesson.next(old @telegram, hers) is some(given) {
-    is_set_up_for(self, given.hint)
+    is_set_up_for(self, given.step)
   } else {
     @mode == old @mode and @cursor == old @cursor
   }
@@ -585,6 +584,6 @@ pub fn Desk.teach(edit self, hers: Telegram) {
     return
   }
 
-  @set_up(given.hint)
+  @set_up(given.step)
   @notice = describe_lesson(@telegram, given)
 }

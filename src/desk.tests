@@ -23,7 +23,7 @@ test "the key that the postmistress names takes just the step that she counted o
     var expected = copy desk.telegram
     desk.teach(hers)
     expect desk.telegram == expected
-    advice.follow(edit expected, given.hint)
+    advice.follow(edit expected, given.step)
     desk.apply(named_action(desk.notice), hers)
     expect desk.telegram == expected
   }

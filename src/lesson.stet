@@ -3,13 +3,13 @@
 //
 // She strikes out the codes that she wouldn't keep, then opens the tiles that cut across her own,
 // and then codes what's left, shortest phrase first. No stage makes work for an earlier one.
-import ./advice { Hint, follow, is_true_quote }
+import ./advice { Advice, follow, is_true_quote }
 import ./opinion { code_for_phrase, deserves_keeping, has_reached, is_kept }
 import ./telegram { Line, Move, Place, Telegram, price }
 import ./tiles { Tile }
 
 // `steps_left` counts this step too.
-pub data Lesson { hint: Hint, steps_left: Int }
+pub data Lesson { step: Advice, steps_left: Int }
 
 // A stretch of a line. It's counted in words, so it means the same however the line is coded.
 data Span { start: Size, end: Size }
@@ -108,21 +108,21 @@ fn move_to_make(mine: Telegram, hers: Telegram) -> Move {
   }
 }
 
-fn next_step(mine: Telegram, hers: Telegram) -> Hint {
+fn next_step(mine: Telegram, hers: Telegram) -> Advice {
   claim is_true_quote(mine, result)
-  claim if result.advice is :strike(number) { not deserves_keeping(mine, hers, number) }
+  claim if result.change is :strike(number) { not deserves_keeping(mine, hers, number) }
 
   if rejected_code(mine, hers) is some(number) {
-    return Hint { advice: :strike(number), saving: -mine.worth(number) }
+    return Advice { change: :strike(number), saving: -mine.worth(number) }
   }
 
   if tile_to_open(mine, hers) is some((number, place)) {
-    return Hint { advice: :spell_out(number, place), saving: 1 - mine.entries[number].tiles.size }
+    return Advice { change: :spell_out(number, place), saving: 1 - mine.entries[number].tiles.size }
   }
 
   move = move_to_make(mine, hers)
   if mine.refusal(move) is some(refusal) { panic("her move was refused: {refusal}") }
-  Hint { advice: :encode(move), saving: mine.saving(move) }
+  Advice { change: :encode(move), saving: mine.saving(move) }
 }
 
 fn after_step(take mine: Telegram, hers: Telegram) -> Telegram {
@@ -162,15 +162,15 @@ fn steps_to_her_price(mine: Telegram, hers: Telegram) -> Int {
 pub fn next(mine: Telegram, hers: Telegram) -> Lesson? {
   require mine.original == hers.original
   claim (result is none) == has_reached(mine, hers)
-  claim if result is some(given) { is_true_quote(mine, given.hint) }
-  claim if result is some(given) { given.hint == next_step(mine, hers) }
+  claim if result is some(given) { is_true_quote(mine, given.step) }
+  claim if result is some(given) { given.step == next_step(mine, hers) }
   claim arrives_in(mine, hers, result?.steps_left else 0)
-  claim if result is some(given) and given.hint.advice is :strike(number) {
+  claim if result is some(given) and given.step.change is :strike(number) {
     not deserves_keeping(mine, hers, number)
   }
 
   if has_reached(mine, hers) { return none }
-  Lesson { hint: next_step(mine, hers), steps_left: steps_to_her_price(mine, hers) }
+  Lesson { step: next_step(mine, hers), steps_left: steps_to_her_price(mine, hers) }
 }
 
 // Only one count is right for a telegram. So when she's asked again after a step, she says one

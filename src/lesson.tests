@@ -13,8 +13,8 @@ fn take_lessons(start: Telegram, hers: Telegram) -> ignorable List<Text> {
   while next(mine, hers) is some(lesson) {
     expect mine.bill() > hers.bill() and lesson.steps_left == promised - course.size
     before = copy mine
-    follow(edit mine, lesson.hint)
-    expect mine.bill() == before.bill() - lesson.hint.saving
+    follow(edit mine, lesson.step)
+    expect mine.bill() == before.bill() - lesson.step.saving
     kept = Opinion(mine, hers).kept
     expect Opinion(before, hers).kept.all(number => kept.has(number))
     course.push(written(mine))
