@@ -3,79 +3,52 @@ import extra/tui { Color, Frame, Style }
 import ./desk { Desk }
 import ./layout { Cell }
 import ./opinion { Opinion }
+import ./styles { bold, muted }
 import ./telegram { Place, Telegram }
 import ./tiles { Tile }
 
-pub const muted = Style { dim: true }
-
-// A terminal with 16 colors shows the nearest that it has, and the Linux console has no bright
-// backgrounds. So each kind of tile keeps to hues of its own there: white for words, yellow for the
-// cursor, green for ticked places, cyan for the other places, and red, blue or magenta for codes.
-
-// Neighboring words have different shades, to show where one tile ends.
-const papers: [Color; 2] = [:numbered(255), :numbered(252)]
-
-const inks: [Color; 8] = [
-  :numbered(124),
-  :numbered(26),
-  :numbered(90),
-  :numbered(166),
-  :numbered(60),
-  :numbered(161),
-  :numbered(57),
-  :numbered(95),
-]
-
-fn code_style(number: Size) -> Style {
-  Style { color: :numbered(231), background: inks[number % inks.size], bold: true }
-}
-
 fn tile_style(tile: Tile, position: Size) -> Style {
   match tile {
-    :word(_) => Style { color: :numbered(16), background: papers[position % 2] }
-    :code(code) => code_style(code.number)
+    :word(_) => styles.word(position)
+    :code(code) => styles.code(code.number)
   }
 }
 
-// Whatever the cursor is on is in reverse video, so that it shows on a terminal without colors.
-fn lit(color: u8) -> Style {
-  Style { color: :numbered(color), background: :numbered(16), reverse: true, bold: true }
-}
-
-// A run of tiles that stands out. Its brackets say the same as its color does.
+// A run of tiles that stands out. Its brackets show on a terminal without colors too.
 type Highlight { place: Place, size: Size, style: Style, brackets: (Char, Char) }
 
 const no_brackets = (' ', ' ')
+const round_brackets = ('(', ')')
+const square_brackets = ('[', ']')
 
-fn tinted(color: u8) -> Style { Style { color: :numbered(16), background: :numbered(color) } }
-
-fn offered(place: Place, size: Size, style: Style = tinted(117)) -> Highlight {
-  Highlight { place, size, style, brackets: ('(', ')') }
+fn selected(place: Place, size: Size) -> Highlight {
+  Highlight { place, size, style: styles.cursor, brackets: square_brackets }
 }
 
-// The underline shows on a terminal without colors, even where a place has lost its brackets. The
-// Linux console draws it as cyan text, which has to be bold to be read on green.
-const to_replace = Style { ..tinted(114), underline: true, bold: true }
+fn offered(place: Place, size: Size, style: Style = styles.offered) -> Highlight {
+  Highlight { place, size, style, brackets: round_brackets }
+}
 
-fn ticked(place: Place, size: Size, style: Style = to_replace) -> Highlight {
-  Highlight { place, size, style, brackets: ('[', ']') }
+fn ticked(place: Place, size: Size, style: Style = styles.ticked) -> Highlight {
+  Highlight { place, size, style, brackets: square_brackets }
 }
 
 // The highlight at the cursor, and then the others in reading order. They may overlap.
 fn highlights(desk: Desk) -> List<Highlight> {
   if desk.selection() is some((place, run)) {
     echoes = desk.telegram.occurrences(run).map(other => offered(other, run.size))
-    return [ticked(place, run.size, lit(214))] + echoes
+    return [selected(place, run.size)] + echoes
   }
 
-  :choosing(choice) = desk.mode
-    else return [Highlight { place: desk.cursor, size: 1, style: lit(214), brackets: no_brackets }]
+  :choosing(choice) = desk.mode else return [
+    Highlight { place: desk.cursor, size: 1, style: styles.cursor, brackets: no_brackets },
+  ]
 
   size = choice.run.size
   at_cursor = if choice.is_ticked(desk.cursor) {
-    ticked(desk.cursor, size, lit(154))
+    ticked(desk.cursor, size, styles.ticked_cursor)
   } else {
-    offered(desk.cursor, size, lit(214))
+    offered(desk.cursor, size, styles.cursor)
   }
 
   others = choice.candidates.filter(place => not choice.is_blocked(place)).map(place => {
@@ -110,19 +83,15 @@ fn draw_tile(edit frame: Frame, row: Int, telegram: Telegram, cell: Cell, layers
   highlight = layers.first_where(other => other.covers(cell.place))
     else return frame.put(cell.column, row, " {tile.label()} ", tile_style(tile, start))
 
-  opening = if start == highlight.place.start { highlight.brackets.0 } else { ' ' }
-  closing = if start == highlight.place.start + highlight.size - 1 {
-    highlight.brackets.1
-  } else {
-    ' '
-  }
-
+  offset = start - highlight.place.start
+  opening = if offset == 0 { highlight.brackets.0 } else { ' ' }
+  closing = if offset == highlight.size - 1 { highlight.brackets.1 } else { ' ' }
   frame.put(cell.column, row, "{opening}{tile.label()}{closing}", highlight.style)
 }
 
 fn draw_heading(edit frame: Frame, row: Int, title: Str, pennies: Int) {
   frame.put(0, row, "─".repeat(frame.columns), muted)
-  frame.put(2, row, " {title} {pennies}d ", Style { bold: true })
+  frame.put(2, row, " {title} {pennies}d ", bold)
 }
 
 // Says what a saving comes to, even if it's nothing or less.
@@ -137,7 +106,7 @@ pub fn describe_saving(pennies: Int) -> tui.Run {
 }
 
 fn draw_entry_margins(edit frame: Frame, row: Int, telegram: Telegram, number: Size) {
-  frame.put(1, row, " {tiles.code_word(number)} ", code_style(number))
+  frame.put(1, row, " {tiles.code_word(number)} ", styles.code(number))
   frame.put(layout.name_width - 1, row, "=", muted)
   if layout.has_notes(frame.columns) {
     uses = tui.Run { text: "{telegram.use_count(number)}× ".pad_start(5), style: muted }

@@ -5,7 +5,7 @@ import ./screens { Look, as_shown, looks_on }
 
 // A code in every ink, and then words that overlap themselves, which the steps may code too.
 fn colorful(steps: [Step]) -> Telegram {
-  pairs = List.filled_by(inks.size, number => "c{number} d{number}")
+  pairs = List.filled_by(styles.inks.size, number => "c{number} d{number}")
   var telegram = plain(pairs.join(" ") + " a b a b a b a b a a a a b a b a b")
   for pair in pairs { code_everywhere(edit telegram, run_of(pair)) }
   for step in steps { take_step(edit telegram, step) }

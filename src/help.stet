@@ -1,6 +1,6 @@
 // The page of rules and keys.
 import extra/term_ui as ui
-import extra/tui { Style }
+import ./styles
 
 // The page only just fits a screen of 80 by 24.
 const rules = "Every tile costs a penny (1d). Turn a run of tiles into a code, and it's one tile wherever you use it. Its entry costs 1d for the code word and 1d for each tile in it. Entries can contain other codes, but never themselves. The clerk grabs the biggest saving first, and there's always a cheaper way."
@@ -27,7 +27,7 @@ pub fn show() {
     ui.text(rules)
     for (key, action) in keys {
       ui.row(() => {
-        ui.label(key, style: Style { color: :cyan, bold: true }, width: :fixed(8))
+        ui.label(key, style: styles.key, width: :fixed(8))
         ui.text(action, width: :fill)
       })
     }

@@ -3,6 +3,7 @@ import extra/term_ui as ui
 import extra/tui { Style }
 import ./app { Round, Verdict }
 import ./puzzle { Puzzle }
+import ./styles
 
 // Twelve pennies make a shilling.
 fn in_shillings(pennies: Int) -> Text {
@@ -58,9 +59,8 @@ pub fn show(round: Round) {
         "Message {telegram.message.size}d + codebook {telegram.codebook_cost()}d = {bill}d, or {in_shillings(bill)}. In plain words it was {telegram.original.size}d."
       )
       ui.label("")
-      ui.label("Decoded at the other end:", style: Style { dim: true })
-      paper = Style { color: :numbered(16), background: :numbered(230) }
-      ui.text(telegram.read_back().join(" ").upper_ascii(), style: paper)
+      ui.label("Decoded at the other end:", style: styles.muted)
+      ui.text(telegram.read_back().join(" ").upper_ascii(), style: styles.decoded_message)
     })
   })
 }

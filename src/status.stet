@@ -1,15 +1,14 @@
 // The two rows below the board, which explain whatever the cursor is on.
-import extra/tui { Run, Style }
+import extra/tui { Run }
 import ./board { describe_saving }
 import ./choice { Choice }
 import ./desk { Desk }
+import ./styles
 import ./telegram { Telegram }
 import ./tiles
 
 pub fn of(desk: Desk) -> List<Run> {
-  if not desk.notice.is_empty() {
-    return [Run { text: desk.notice, style: Style { color: :yellow } }]
-  }
+  if not desk.notice.is_empty() { return [Run { text: desk.notice, style: styles.notice }] }
 
   match desk.mode {
     :browsing => browsing(desk)
@@ -43,7 +42,7 @@ fn browsing(desk: Desk) -> List<Run> {
     Run { text: "{name} " },
     describe_saving(desk.telegram.worth(number)),
     Run { text: ". " },
-    Run { text: keys, style: board.muted },
+    Run { text: keys, style: styles.muted },
   ]
   advice + meaning(desk)
 }

@@ -2,14 +2,14 @@
 import extra/term_ui as ui
 import extra/tui { Run, Style }
 import ./app { App, Round }
-import ./board { muted }
+import ./board
 import ./desk { Direction }
 import ./help
 import ./layout
 import ./receipt
 import ./status
+import ./styles { bold, muted }
 
-const bold = Style { bold: true }
 const wide_header_columns = 78
 
 // The legend at the desk needs a third row on a screen that's narrower than this.
@@ -81,11 +81,7 @@ fn desk_screen(edit app: App) {
 fn book_screen(edit app: App) {
   if app.screen is :book(rival, book, origin) {
     banner = "The {rival.title}'s telegram, at {book.telegram.bill()}d"
-    ui.label(
-      banner,
-      style: Style { color: :numbered(231), background: :numbered(25), bold: true },
-      align: :center,
-    )
+    ui.label(banner, style: styles.rivals_banner, align: :center)
     tile_board(edit app)
     footer(status.meaning(app.desk_on_show()), [
       ("←↑↓→", "look around"),
@@ -166,16 +162,12 @@ fn choosing(edit app: App) {
 // A narrow screen leaves out the title and the target, to keep the prices whole.
 fn header(app: App) {
   ui.with_size(height: :fit, (columns, _) => {
-    ui.row(
-      padding: (1, 0),
-      style: Style { color: :numbered(231), background: :numbered(88) },
-      () => {
-        if columns >= wide_header_columns { ui.label("PENNIES FOR THE TELEGRAM", style: bold) }
-        helped: Text = if app.helped_wins() > 0 { " ({app.helped_wins()} with help)" } else { "" }
-        tally = "No. {app.current + 1} · won {app.wins()}{helped} · seed {app.seed}"
-        ui.text(tally, align: :right, width: :fill)
-      },
-    )
+    ui.row(padding: (1, 0), style: styles.header, () => {
+      if columns >= wide_header_columns { ui.label("PENNIES FOR THE TELEGRAM", style: bold) }
+      helped: Text = if app.helped_wins() > 0 { " ({app.helped_wins()} with help)" } else { "" }
+      tally = "No. {app.current + 1} · won {app.wins()}{helped} · seed {app.seed}"
+      ui.text(tally, align: :right, width: :fill)
+    })
 
     prices(app.round(), columns)
   })
@@ -221,7 +213,7 @@ fn footer(take message: List<Run>, keys: [(Str, Str)]) {
 fn legend(keys: [(Str, Str)], rows: Size = 2) {
   // Spaces that don't break keep each key on the same row as what it does.
   runs = keys.flat_map(((key, action)) => [
-    Run { text: key, style: Style { color: :cyan, bold: true } },
+    Run { text: key, style: styles.key },
     Run { text: " {action}".replace(" ", "\u{a0}") + "  ", style: muted },
   ])
   ui.column(height: :fixed(rows), padding: (1, 0), () => ui.styled_text(runs))
