@@ -2,6 +2,7 @@
 import ./desk { Action, Desk, Motion }
 import ./opinion { deserves_keeping, has_reached }
 import ./puzzle { Puzzle }
+import ./score { Aid, Outcome, Score }
 import ./telegram { price }
 
 pub table Rival | title: Str {
@@ -18,37 +19,10 @@ pub type Screen =
   | receipt
   | help
 
-// The ways that the postmistress helps at the cost of a star, and the keys that ask for them.
-pub table Aid | key: Char {
-  step        | 't'
-  codebook    | 'p'
-}
-
-pub type Verdict = dearer | tied | beat_clerk | matched_postmistress | beat_postmistress
-
-pub fn verdict(bill: Int, puzzle: Puzzle) -> Verdict {
-  claim (result is :beat_clerk | :matched_postmistress | :beat_postmistress)
-    == (bill < puzzle.clerks.bill())
-
-  (clerks, hers) = (puzzle.clerks.bill(), puzzle.hers.bill())
-  if bill < hers { return :beat_postmistress }
-  if bill == hers { return :matched_postmistress }
-  if bill < clerks { return :beat_clerk }
-  if bill == clerks { :tied } else { :dearer }
-}
-
 pub type Round {
   pub readonly puzzle: Frozen<Puzzle>,
   pub readonly desk: Desk,
-  // The lowest bill that the player has sent this message for.
-  pub readonly best: Int? = none,
-  // The same, but only of those that were sent before any help.
-  best_unaided: Int? = none,
-  // Whether the postmistress has shown a step or her codebook, other than for free.
-  is_helped: Bool = false,
-  // Whether that was so when the last bill was sent. Help that comes later leaves its receipt
-  // alone.
-  pub readonly was_sent_with_help: Bool = false,
+  pub readonly score: Score = Score(),
 }
   claim @desk.telegram.original == @puzzle.plain.original
   // Her marks are never for an earlier telegram.
@@ -57,14 +31,13 @@ pub type Round {
       given.kept.has(number) == deserves_keeping(@desk.telegram, @puzzle.hers, number)
     }
   }
-  // Until there's help, every bill counts as unaided.
-  claim if not @is_helped { @best_unaided == @best and not @was_sent_with_help }
   // A round that's been sent unaided at her price is never charged for.
-  claim if @is_helped and @best_unaided is some(bill) { bill > price(@puzzle.hers) }
+  claim if @score.is_helped() and @score.best_unaided is some(bill) { bill > price(@puzzle.hers) }
 
 // Whether the star has been paid, or needn't be.
 spec fn may_be_shown_help(round: Round) -> Bool {
-  round.is_helped or (round.best_unaided is some(bill) and bill <= price(round.puzzle.hers))
+  round.score.is_helped()
+    or (round.score.best_unaided is some(bill) and bill <= price(round.puzzle.hers))
 }
 
 fn Round.new(seed: u32, index: Size) -> Round {
@@ -72,14 +45,13 @@ fn Round.new(seed: u32, index: Size) -> Round {
   Round { desk: Desk(puzzle.plain), puzzle: Frozen.of(puzzle) }
 }
 
-fn Round.is_won(self) -> Bool { @best is some(bill) and bill < @puzzle.clerks.bill() }
+fn Round.outcome(self) -> Outcome { @score.outcome(@puzzle) }
 
-fn Round.is_won_unaided(self) -> Bool {
-  @best_unaided is some(bill) and bill < @puzzle.clerks.bill()
+fn Round.would_pay_for_help(self) -> Bool {
+  claim result == not may_be_shown_help(self)
+
+  @score.would_pay_for_help(@puzzle)
 }
-
-// A player who has matched the postmistress alone has nothing left to be given away.
-fn Round.is_help_free(self) -> Bool { @best_unaided is some(bill) and bill <= @puzzle.hers.bill() }
 
 pub type App {
   pub readonly seed: u32,
@@ -98,16 +70,16 @@ pub type App {
   }
   // Her codebook is never on show before a try, or in a round that could still gain by it unpaid.
   claim if @screen is :book(:postmistress, _, _) {
-    @rounds[@current].best is not none and may_be_shown_help(@rounds[@current])
+    @rounds[@current].score.best() is not none and may_be_shown_help(@rounds[@current])
   }
   // Help is never forgotten, and no bill counts as unaided after it.
   claim every method {
     every at, round in old @rounds {
-      if round.is_helped {
+      if round.score.is_helped() {
         at < @rounds.size
-          and @rounds[at].is_helped
-          and @rounds[at].best_unaided == round.best_unaided
-          and (@rounds[at].was_sent_with_help or not round.was_sent_with_help)
+          and @rounds[at].score.is_helped()
+          and @rounds[at].score.best_unaided == round.score.best_unaided
+          and (@rounds[at].score.was_sent_with_help() or not round.score.was_sent_with_help())
       }
     }
   }
@@ -154,21 +126,19 @@ pub fn App.show_desk(edit self) { @screen = :desk }
 
 pub fn App.show_help(edit self) { @screen = :help }
 
-pub fn App.wins(self) -> Int { @rounds.count(round => round.is_won()) }
+pub fn App.wins(self) -> Int { @rounds.count(round => round.outcome() is not :not_won) }
 
-pub fn App.helped_wins(self) -> Int {
-  @rounds.count(round => round.is_won() and not round.is_won_unaided())
-}
+pub fn App.helped_wins(self) -> Int { @rounds.count(round => round.outcome() is :won_with_help) }
 
-// Whether quitting would throw away a codebook that the player is still working on.
+// Whether a round that isn't won has codes, or any that undo or redo could bring back.
 pub fn App.has_unfinished_work(self) -> Bool {
   claim every round in @rounds {
     if round.desk.has_codes_to_lose() {
-      result or (round.best is some(bill) and bill < price(round.puzzle.clerks))
+      result or (round.score.best() is some(bill) and bill < price(round.puzzle.clerks))
     }
   }
 
-  @rounds.any(round => not round.is_won() and round.desk.has_codes_to_lose())
+  @rounds.any(round => round.outcome() is :not_won and round.desk.has_codes_to_lose())
 }
 
 pub fn App.next_round(edit self) {
@@ -183,33 +153,27 @@ pub fn App.previous_round(edit self) {
 }
 
 pub fn App.send(edit self) {
-  claim @round().was_sent_with_help == (old self).round().is_helped
+  claim @round().score.was_sent_with_help() == (old self).round().score.is_helped()
 
   edit round = @rounds[@current]
-  bill = round.desk.telegram.bill()
-  round.best = min(bill, round.best else bill)
-  if not round.is_helped { round.best_unaided = round.best }
-  round.was_sent_with_help = round.is_helped
+  round.score.add_bill(round.desk.telegram.bill())
   @screen = :receipt
 }
 
-// Returns whether the postmistress may go ahead. If that would cost a star, the first request only
-// gets a warning, and the second makes the round helped.
-fn App.ask_for_help(edit self, aid: Aid) -> Bool {
-  claim result == (may_be_shown_help((old self).round()) or old @warning == aid)
-  claim result == may_be_shown_help(@round())
+// If this help would cost a star, the first request only gets a warning, and the second pays.
+fn App.warn_or_charge_for(edit self, aid: Aid) {
+  claim may_be_shown_help(@round())
+    == (may_be_shown_help((old self).round()) or old @warning == aid)
 
   edit round = @rounds[@current]
-  if round.is_helped or round.is_help_free() { return true }
+  if not round.would_pay_for_help() { return }
   if @warning == aid {
-    round.is_helped = true
+    round.score.pay_for_help()
     @warning = none
-    return true
+  } else {
+    round.desk.notice = "The postmistress's help costs a star. Press {aid.key} again to go ahead.\nThis round would then earn two stars at most, unless you beat her price."
+    @warning = aid
   }
-
-  round.desk.notice = "The postmistress's help costs a star. Press {aid.key} again to go ahead.\nThis round would then earn two stars at most, unless you beat her price."
-  @warning = aid
-  false
 }
 
 // It costs nothing to hear that she has nothing to teach.
@@ -218,26 +182,32 @@ pub fn App.ask_for_lesson(edit self) {
 
   // No step is shown unpaid.
   claim if price(@round().desk.telegram) <= price(@round().puzzle.hers) {
-    @round().is_helped == (old self).round().is_helped
+    @round().score.is_helped() == (old self).round().score.is_helped()
   } else {
     Desk.teach.calls.size == if may_be_shown_help(@round()) { 1 } else { 0 }
   }
 
-  if has_reached(@round().desk.telegram, @round().puzzle.hers) or @ask_for_help(:step) {
-    edit round = @rounds[@current]
-    round.desk.teach(round.puzzle.hers)
+  if not has_reached(@round().desk.telegram, @round().puzzle.hers) {
+    @warn_or_charge_for(:step)
+    if @round().would_pay_for_help() { return }
   }
+
+  edit round = @rounds[@current]
+  round.desk.teach(round.puzzle.hers)
 }
 
 // The postmistress's codebook gives the answer away, so she only shows it after a try.
 pub fn App.open_book(edit self, rival: Rival) {
-  if rival is :postmistress and @round().best is none {
+  if rival is :postmistress and @round().score.best() is none {
     @rounds[@current].desk.notice =
       "The postmistress will show you her codebook once you've sent your own, with s."
     return
   }
 
-  if rival is :postmistress and not @ask_for_help(:codebook) { return }
+  if rival is :postmistress {
+    @warn_or_charge_for(:codebook)
+    if @round().would_pay_for_help() { return }
+  }
 
   book = Desk(match rival {
     :clerk => @round().puzzle.clerks
@@ -249,11 +219,4 @@ pub fn App.open_book(edit self, rival: Rival) {
 
 pub fn App.close_book(edit self) {
   @screen = if @screen is :book(_, _, :receipt) { :receipt } else { :desk }
-}
-
-test "the verdict goes by both prices" {
-  puzzle = Puzzle(1, 1)
-  (clerks, hers) = (puzzle.clerks.bill(), puzzle.hers.bill())
-  verdicts = [clerks + 1, clerks, clerks - 1, hers, hers - 1].map(bill => verdict(bill, puzzle))
-  expect verdicts == Verdict.all
 }

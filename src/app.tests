@@ -63,7 +63,7 @@ test "a player who copies the postmistress's codebook wins the round at her pric
   hers = copy app.round().puzzle.hers
   app.copy_out(hers)
   app.send()
-  expect app.round().best == hers.bill() and app.wins() == 1
+  expect app.round().score.best() == hers.bill() and app.wins() == 1
 }
 
 // Whole jobs in a sitting of two rounds. A near win is between the two rivals' prices.
@@ -71,7 +71,7 @@ type Deed = win | near_win | wipe | undo | send | ask(Aid) | ask_twice(Aid) | ot
 
 type Deeds = List<Deed> where it.size <= 20
 
-// A round's score, as NOTES.md words it.
+// A round's score, kept as a plain list of the bills that were sent, and whether each was helped.
 type Ledger { is_helped: Bool = false, sent: List<(Int, Bool)> = [] }
 
 fn Ledger.has_sent_unaided(self, most: Int) -> Bool {
@@ -122,7 +122,7 @@ test "warnings, receipts and wins agree with a ledger of what was shown and sent
       :undo => app.act(:undo)
       :send => {
         app.send()
-        expect app.round().was_sent_with_help == ledger.is_helped
+        expect app.round().score.was_sent_with_help() == ledger.is_helped
         ledger.sent.push((bill, ledger.is_helped))
         app.show_desk()
       }
@@ -151,9 +151,9 @@ test "a round that was won before the help isn't counted apart, though its later
   app.copy_out(copy app.round().puzzle.hers)
   app.strike_cheapest()
   app.send()
-  expect app.round().best == 95 and not app.is_shown(:step) and app.is_shown(:step)
+  expect app.round().score.best() == 95 and not app.is_shown(:step) and app.is_shown(:step)
   app.act(:undo)
   app.send()
-  expect app.round().best == 94 and app.round().was_sent_with_help
+  expect app.round().score.best() == 94 and app.round().score.was_sent_with_help()
   expect app.wins() == 1 and app.helped_wins() == 0
 }

@@ -1,8 +1,9 @@
 // What the player gets for sending a telegram: the bill, the message as it arrived, and a verdict.
 import extra/term_ui as ui
 import extra/tui { Style }
-import ./app { Round, Verdict }
+import ./app { Round }
 import ./puzzle { Puzzle }
+import ./score { Verdict, beats_clerk }
 import ./styles
 
 // Twelve pennies make a shilling.
@@ -12,19 +13,10 @@ fn in_shillings(pennies: Int) -> Text {
 
 expect in_shillings(45) == "3s 9d" and in_shillings(48) == "4s"
 
-table stars(verdict: Verdict, is_helped: Bool) -> Str {
-  :dearer               | _     => "☆☆☆"
-  :tied                 | _     => "★☆☆"
-  :beat_clerk           | _     => "★★☆"
-  :matched_postmistress | true  => "★★☆"
-  :matched_postmistress | false => "★★★"
-  :beat_postmistress    | _     => "★★★★"
-}
+// Hollow stars make the row up to three.
+fn row_of_stars(count: Size) -> Text { "★".repeat(count) + "☆".repeat(max(3 - count, 0)) }
 
-test "a helped bill earns two stars at most, unless it beats the postmistress" {
-  expect Verdict.all.map(verdict => stars(verdict, false).count("★")) == [0, 1, 2, 3, 4]
-  expect Verdict.all.map(verdict => stars(verdict, true).count("★")) == [0, 1, 2, 2, 4]
-}
+expect row_of_stars(0) == "☆☆☆" and row_of_stars(2) == "★★☆" and row_of_stars(4) == "★★★★"
 
 fn remark(verdict: Verdict, bill: Int, puzzle: Puzzle) -> Text {
   gap = (bill - puzzle.clerks.bill()).abs()
@@ -44,16 +36,14 @@ pub fn show(round: Round) {
   telegram = round.desk.telegram
   puzzle = round.puzzle.value
   bill = telegram.bill()
-  verdict = app.verdict(bill, puzzle)
-  color: tui.Color = if verdict is :dearer | :tied { :yellow } else { :green }
+  verdict = score.verdict(bill, puzzle)
+  is_helped = round.score.was_sent_with_help()
+  stars = row_of_stars(score.stars(verdict, is_helped))
+  color: tui.Color = if beats_clerk(bill, puzzle) { :green } else { :yellow }
   ui.panel("Post Office Telegraphs: receipt", height: :fill, padding: (1, 0), () => {
     ui.scroll("receipt", () => {
-      ui.text(
-        "{stars(verdict, round.was_sent_with_help)}  {remark(verdict, bill, puzzle)}",
-        style: Style { color, bold: true },
-      )
-
-      if round.was_sent_with_help { ui.text("The postmistress helped you with this one.") }
+      ui.text("{stars}  {remark(verdict, bill, puzzle)}", style: Style { color, bold: true })
+      if is_helped { ui.text("The postmistress helped you with this one.") }
       ui.label("")
       ui.text(
         "Message {telegram.message.size}d + codebook {telegram.codebook_cost()}d = {bill}d, or {in_shillings(bill)}. In plain words it was {telegram.original.size}d."

@@ -7,6 +7,7 @@ import ./desk { Direction }
 import ./help
 import ./layout
 import ./receipt
+import ./score { Target, beats_clerk }
 import ./status
 import ./styles { bold, muted }
 
@@ -175,28 +176,26 @@ fn header(app: App) {
 
 // The rivals' prices go on a row of their own, if there's no room beside the bill.
 fn prices(round: Round, columns: Size) {
-  (bill, clerks) = (round.desk.telegram.bill(), round.puzzle.clerks.bill())
-  color: tui.Color = if bill < clerks { :green } else { :usual }
+  bill = round.desk.telegram.bill()
+  color: tui.Color = if beats_clerk(bill, round.puzzle) { :green } else { :usual }
   own = "Your bill {bill}d   "
-  rivals = "Clerk {clerks}d   Postmistress {round.puzzle.hers.bill()}d"
+  rivals = "Clerk {round.puzzle.clerks.bill()}d   Postmistress {round.puzzle.hers.bill()}d"
   has_room = own.size + rivals.size + 2 <= columns
   ui.row(padding: (1, 0), () => {
     ui.label(own, style: Style { color, bold: true })
     if has_room { ui.label(rivals) }
     ui.spacer()
-    if columns >= wide_header_columns { target(bill, clerks, round.best) }
+    if columns >= wide_header_columns { target_label(round.score.target(bill, round.puzzle)) }
   })
 
   if not has_room { ui.row(padding: (1, 0), () => ui.label(rivals)) }
 }
 
-fn target(bill: Int, clerks: Int, best_sent: Int?) {
-  if best_sent is some(best) and best <= bill and best < clerks {
-    ui.label("Won at {best}d", style: Style { color: :green })
-  } else if bill < clerks {
-    ui.label("Press s to send it!", style: Style { color: :green, bold: true })
-  } else {
-    ui.label("{bill - clerks + 1}d less to beat the clerk", style: muted)
+fn target_label(target: Target) {
+  match target {
+    :won_at(best) => ui.label("Won at {best}d", style: Style { color: :green })
+    :send => ui.label("Press s to send it!", style: Style { color: :green, bold: true })
+    :save(pennies) => ui.label("{pennies}d less to beat the clerk", style: muted)
   }
 }
 
