@@ -118,7 +118,7 @@ pub fn App.act(edit self, action: Action) {
 // Comes before every key, which is none if it isn't a character. A notice lasts until the next key,
 // and so does a warning, unless that's the same key again.
 pub fn App.begin_key(edit self, key: Char?) {
-  @rounds[@current].desk.notice.clear()
+  @rounds[@current].desk.notice = none
   if @warning?.key != key { @warning = none }
 }
 
@@ -171,7 +171,7 @@ fn App.warn_or_charge_for(edit self, aid: Aid) {
     round.score.pay_for_help()
     @warning = none
   } else {
-    round.desk.notice = "The postmistress's help costs a star. Press {aid.key} again to go ahead.\nThis round would then earn two stars at most, unless you beat her price."
+    round.desk.notice = :help_costs_a_star(aid)
     @warning = aid
   }
 }
@@ -199,8 +199,7 @@ pub fn App.ask_for_lesson(edit self) {
 // The postmistress's codebook gives the answer away, so she only shows it after a try.
 pub fn App.open_book(edit self, rival: Rival) {
   if rival is :postmistress and @round().score.best() is none {
-    @rounds[@current].desk.notice =
-      "The postmistress will show you her codebook once you've sent your own, with s."
+    @rounds[@current].desk.notice = :send_before_her_codebook
     return
   }
 

@@ -1,4 +1,4 @@
-import ./helpers { in_entry, in_message }
+import ./helpers { in_entry, in_message, notice_on }
 import ./telegram { Place, Telegram }
 import ./tiles { Tile }
 
@@ -82,7 +82,7 @@ fn Ledger.has_sent_unaided(self, most: Int) -> Bool {
 fn App.is_shown(edit self, aid: Aid) -> Bool {
   @begin_key(aid.key)
   if aid is :step { @ask_for_lesson() } else { @open_book(:postmistress) }
-  is_shown = @screen is :book(_, _, _) or @round().desk.notice.contains("counting this one")
+  is_shown = @screen is :book(_, _, _) or notice_on(@round().desk).contains("counting this one")
   @act(:cancel)
   @show_desk()
   is_shown
@@ -132,7 +132,7 @@ test "warnings, receipts and wins agree with a ledger of what was shown and sent
           has_something and not ledger.is_helped and not ledger.has_sent_unaided(her_price)
         only_warns = is_charged and warned != aid
         expect app.is_shown(aid) == (has_something and not only_warns)
-        expect app.round().desk.notice.contains("costs a star") == only_warns
+        expect notice_on(app.round().desk).contains("costs a star") == only_warns
         if is_charged and not only_warns { ledger.is_helped = true }
         warned = if only_warns { aid } else { none }
       }

@@ -6,6 +6,7 @@ import ./opinion { Opinion }
 import ./styles { bold, muted }
 import ./telegram { Place, Telegram }
 import ./tiles { Tile }
+import ./wording { saving_in_color }
 
 fn tile_style(tile: Tile, position: Size) -> Style {
   match tile {
@@ -94,17 +95,6 @@ fn draw_heading(edit frame: Frame, row: Int, title: Str, pennies: Int) {
   frame.put(2, row, " {title} {pennies}d ", bold)
 }
 
-// Says what a saving comes to, even if it's nothing or less.
-pub fn describe_saving(pennies: Int) -> tui.Run {
-  if pennies > 0 {
-    tui.Run { text: "saves {pennies}d", style: Style { color: :green } }
-  } else if pennies == 0 {
-    tui.Run { text: "saves nothing", style: Style { color: :yellow } }
-  } else {
-    tui.Run { text: "wastes {-pennies}d", style: Style { color: :red } }
-  }
-}
-
 fn draw_entry_margins(edit frame: Frame, row: Int, telegram: Telegram, number: Size) {
   frame.put(1, row, " {tiles.code_word(number)} ", styles.code(number))
   frame.put(layout.name_width - 1, row, "=", muted)
@@ -112,7 +102,7 @@ fn draw_entry_margins(edit frame: Frame, row: Int, telegram: Telegram, number: S
     uses = tui.Run { text: "{telegram.use_count(number)}× ".pad_start(5), style: muted }
     frame.put_row(frame.columns - layout.note_width, row, [
       uses,
-      describe_saving(telegram.worth(number)),
+      saving_in_color(telegram.worth(number)),
     ])
   }
 }

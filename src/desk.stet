@@ -2,13 +2,14 @@
 import ./advice { Advice, is_true_quote }
 import ./choice { Choice, share_a_tile }
 import ./clerk
-import ./lesson { Lesson }
+import ./lesson
+import ./notice { Notice }
 import ./opinion { Opinion, has_reached }
 import ./telegram {
-  Move, Obstacle, Place, Side, Stretch, Telegram, beside, code_worth, is_encoded, is_spliced,
-  is_stretched, is_struck, can_stretch, move_saving, price,
+  Place, Side, Stretch, Telegram, beside, code_worth, is_encoded, is_spliced, is_stretched,
+  is_struck, can_stretch, move_saving, price,
 }
-import ./tiles { Code, Tile }
+import ./tiles { Tile }
 
 pub type Direction = back | forward
 
@@ -54,8 +55,8 @@ pub type Desk {
   pub readonly telegram: Telegram,
   pub readonly cursor: Place = Place { line: :message, start: 0 },
   pub readonly mode: Mode = :browsing,
-  // What the last key did, or why it did nothing.
-  pub notice: Text = "",
+  // What the player is told about the last key, if anything.
+  pub notice: Notice? = none,
   // What the postmistress said of this telegram, if she's been asked since it last changed.
   pub readonly opinion: Opinion? = none,
   // The whole app is copied for every key, so the copies share these.
@@ -185,9 +186,9 @@ fn Desk.finish_selection(edit self) {
     @cursor = if choice.is_ticked(place) { place } else { choice.candidates[0] }
     @mode = :choosing(choice)
   } else if run.size < 2 {
-    @notice = "A code stands for two tiles or more. Stretch the run with the arrows."
+    @notice = :run_too_short
   } else {
-    @notice = "A code can't contain itself, and there's nowhere else to use this one."
+    @notice = :run_is_only_a_definition
   }
 }
 
@@ -241,7 +242,7 @@ fn Desk.undo(edit self) {
   }
 
   earlier = @past.pop() else {
-    @notice = "There's nothing to undo."
+    @notice = :nothing_to_undo
     return
   }
 
@@ -253,7 +254,7 @@ fn Desk.redo(edit self) {
   claim if (old @future).last() is some(later) { is_snapshot_of(later, self) }
 
   later = @future.pop() else {
-    @notice = "There's nothing to redo."
+    @notice = :nothing_to_redo
     return
   }
 
@@ -284,7 +285,7 @@ fn Desk.confirm(edit self) {
   :choosing(choice) = @mode else return
   move = choice.move()
   if move.places.is_empty() {
-    @notice = "Tick at least one place, or press Esc."
+    @notice = :nothing_ticked
     return
   }
 
@@ -305,7 +306,7 @@ fn Desk.spell_out(edit self) {
   }
 
   :code(code) = @tile() else {
-    @notice = "Only a code tile can be opened."
+    @notice = :no_code_to_open
     return
   }
 
@@ -329,7 +330,7 @@ fn Desk.strike(edit self) {
   }
 
   number = @code_in_focus() else {
-    @notice = "Go to a code tile or to its entry in the codebook, to strike it out."
+    @notice = :no_code_to_strike
     return
   }
 
@@ -344,34 +345,7 @@ fn Desk.strike(edit self) {
   @remember()
   @telegram.strike(number)
   @cursor = Place { line: :message, start }
-  @notice = "{tiles.code_word(number)} is struck out of the codebook."
-}
-
-// What matters comes first, since a narrow screen cuts off the end.
-fn describe_obstacle(stretch: Stretch, obstacle: Obstacle) -> Text {
-  name = tiles.code_word(stretch.code.number)
-  match obstacle {
-    :own_tile => "{name} can't be stretched over {name}, since no code may contain itself."
-    :stray_tile(line) => {
-      whereabouts: Text = match line {
-        :message => "the message"
-        :entry(outer) => "{tiles.code_word(outer)}'s definition"
-      }
-
-      neighbor = stretch.neighbor.label()
-      "Not every {name} has “{neighbor}” to its {stretch.side.name}. One in {whereabouts} doesn't."
-    }
-    :second_name(outer) => {
-      other = tiles.code_word(outer)
-      "That would leave {other} as just another name for {name}. Strike {other} out first."
-    }
-  }
-}
-
-fn describe_stretch(stretched: Code, saving: Int) -> Text {
-  amount: Text = if saving == 0 { "nothing" } else { "{saving}d" }
-  name = tiles.code_word(stretched.number)
-  "The stretch saves {amount}. {name} now means “{stretched.words.value.join(" ")}”."
+  @notice = :struck(number)
 }
 
 // The stretch at the cursor, if it can be made.
@@ -388,7 +362,7 @@ fn Desk.stretch(edit self, side: Side) {
   claim if stretch_on_offer(old self, side) is some(stretch) {
     is_stretched(old @telegram, @telegram, stretch)
       and price(@telegram) <= price(old @telegram)
-      and @notice == describe_stretch(
+      and @notice == :stretched(
         @telegram.entries[stretch.code.number].code,
         price(old @telegram) - price(@telegram),
       )
@@ -403,19 +377,19 @@ fn Desk.stretch(edit self, side: Side) {
   }
 
   :code(code) = @tile() else {
-    @notice = "Only a code tile can be stretched."
+    @notice = :no_code_to_stretch
     return
   }
 
   row = @telegram.tiles(@cursor.line)
   neighbor = beside(row, @cursor.start, side) else {
-    @notice = "There's no tile to the {side.name} of this {tiles.code_word(code.number)}."
+    @notice = :no_neighbor(code.number, side)
     return
   }
 
   stretch = Stretch { code, side, neighbor }
   if @telegram.obstacle(stretch) is some(obstacle) {
-    @notice = describe_obstacle(stretch, obstacle)
+    @notice = :stretch_refused(stretch, obstacle)
     return
   }
 
@@ -425,7 +399,7 @@ fn Desk.stretch(edit self, side: Side) {
   @remember()
   saving = @telegram.stretch(stretch)
   @cursor = Place { line: @cursor.line, start }
-  @notice = describe_stretch(@telegram.entries[code.number].code, saving)
+  @notice = :stretched(@telegram.entries[code.number].code, saving)
 }
 
 // One undo after a stretch brings back the telegram, the cursor and the earlier history, and one
@@ -458,7 +432,7 @@ fn Desk.wipe(edit self) {
 
   @remember()
   @restore(Desk(Telegram(@telegram.original)).snapshot())
-  @notice = "A clean form. Press u if you want your codes back."
+  @notice = :wiped
 }
 
 // Whether Enter would make just the advised move, x would strike out just its code, or o would open
@@ -506,68 +480,23 @@ fn Desk.ask_for_hint(edit self, hers: Telegram) {
   claim if clerk.hint(old @telegram) is some(given) { is_set_up_for(self, given.advice()) }
 
   hint = clerk.hint(@telegram) else {
-    pointer = if has_reached(@telegram, hers) {
-      "Press s to send it"
-    } else {
-      "< and > are worth a try. Then try the postmistress, with a or t"
-    }
-
-    @notice = "“Making, reusing or striking out a code won't save a penny. {pointer},” says the clerk, and shrugs."
+    @notice = :no_hint(has_reached(@telegram, hers))
     return
   }
 
   @set_up(hint.advice())
-  @notice = match hint.tip {
-    :encode(move) => {
-      places = move.places.size.with_noun("place", "places")
-      "The clerk taps the form. “Code this in {places}, and you'll save {hint.saving}d.”"
-    }
-    :strike(number) => {
-      name = tiles.code_word(number)
-      "The clerk tuts. “Strike out {name} with x, and you'll save {hint.saving}d.”"
-    }
-  }
+  @notice = :hint(hint)
 }
-
-const nothing_to_teach = "“I have nothing to teach you,” says the postmistress."
 
 fn Desk.ask_for_opinion(edit self, hers: Telegram) {
   if has_reached(@telegram, hers) {
-    @notice = nothing_to_teach
+    @notice = :nothing_to_teach
     return
   }
 
   given = Opinion(@telegram, hers)
-  lacking: Text = if given.lacking == 0 { "none" } else { "{given.lacking}" }
-  @notice = "“You lack {lacking} of my phrases,” says the postmistress."
-  if not @telegram.entries.is_empty() {
-    struck = @telegram.entries.size - given.kept.size
-    @notice += "\nShe marks your codes: {given.kept.size} to keep, and {struck} to strike."
-  }
-
+  @notice = :opinion(given)
   @opinion = given
-}
-
-// What matters comes first, since a narrow screen cuts off the end.
-fn describe_lesson(telegram: Telegram, given: Lesson) -> Text {
-  instruction = match given.step.change {
-    :encode(move) => {
-      verb = if telegram.code_for(move.run) is none { "make" } else { "reuse" }
-      "Press Enter to {verb} {tiles.code_word(telegram.number_for(move.run))}"
-    }
-    :strike(number) => "Press x to strike out {tiles.code_word(number)}"
-    :spell_out(number, _) => "Press o to open this {tiles.code_word(number)}"
-  }
-
-  saving = given.step.saving
-  effect: Text = match saving.sign() {
-    1 => "saves {saving}d"
-    0 => "saves nothing"
-    else => "costs {-saving}d"
-  }
-
-  steps = given.steps_left.with_noun("step is", "steps are")
-  "“{instruction}. It {effect}. {steps} left, counting this one,” says the postmistress."
 }
 
 // Sets the postmistress's next step up. It isn't an Action, since the app has to charge for it.
@@ -580,10 +509,10 @@ pub fn Desk.teach(edit self, hers: Telegram) {
   }
 
   given = lesson.next(@telegram, hers) else {
-    @notice = nothing_to_teach
+    @notice = :nothing_to_teach
     return
   }
 
   @set_up(given.step)
-  @notice = describe_lesson(@telegram, given)
+  @notice = :lesson(given)
 }

@@ -1,4 +1,4 @@
-import ./helpers { Steps, code_places, played }
+import ./helpers { Steps, code_places, notice_on, played }
 
 // The action behind the key that the postmistress has named.
 fn named_action(notice: Str) -> Action {
@@ -24,7 +24,7 @@ test "the key that the postmistress names takes just the step that she counted o
     desk.teach(hers)
     expect desk.telegram == expected
     advice.follow(edit expected, given.step)
-    desk.apply(named_action(desk.notice), hers)
+    desk.apply(named_action(notice_on(desk)), hers)
     expect desk.telegram == expected
   }
 }
@@ -49,15 +49,14 @@ test "any stretch keeps the cursor on its tile, says what it saved, and is undon
       before = copy desk
       desk.apply(:stretch(side), telegram)
       if desk.telegram == telegram {
-        expect not desk.notice.is_empty() and not desk.notice.contains("saves")
-        expect Desk { ..desk, notice: "" } == before
+        expect not notice_on(desk).is_empty() and not notice_on(desk).contains("saves")
+        expect Desk { ..desk, notice: none } == before
         continue
       }
 
       saved = telegram.bill() - desk.telegram.bill()
-      expect desk.notice.contains(
-        if saved == 0 { Text("saves nothing.") } else { "saves {saved}d." }
-      )
+      expect notice_on(desk)
+        .contains(if saved == 0 { Text("saves nothing.") } else { "saves {saved}d." })
       expect desk.cursor.line == place.line and desk.tile().label() == before.tile().label()
       (now, then) = (desk.words_around(), before.words_around())
       expect if side is :left { now.1 == then.1 } else { now.0 == then.0 }
@@ -92,8 +91,8 @@ fn ruled_out(notice: Str) -> List<Action> {
 fn said_of(mine: Telegram, hers: Telegram) -> Text {
   var desk = Desk(mine)
   desk.apply(:ask_for_hint, hers)
-  expect Desk { ..desk, notice: "" } == Desk(mine)
-  desk.notice
+  expect Desk { ..desk, notice: none } == Desk(mine)
+  notice_on(desk)
 }
 
 test "nothing that the clerk rules out saves a penny" (steps: Steps) {

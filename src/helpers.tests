@@ -1,6 +1,8 @@
 // Ways to write telegrams down in tests, and to make changes to them.
+import ./desk { Desk }
 import ./telegram { Move, Place, Side, Stretch, Telegram, beside, is_clear_of }
 import ./tiles { Tile }
+import ./wording
 
 pub fn plain(text: Str) -> Telegram { Telegram(text.words().map(word => "{word}")) }
 
@@ -23,6 +25,12 @@ pub fn written(telegram: Telegram) -> Text {
 // Adds the bill up from the labels alone.
 pub fn counted_bill(telegram: Telegram) -> Int {
   written(telegram).replace(" =", "").words().count()
+}
+
+// The words of the desk's notice, which are empty if it has none.
+pub fn notice_on(desk: Desk) -> Text {
+  notice = desk.notice else return ""
+  wording.describe(notice, desk.telegram)
 }
 
 // Something that a player might do, wisely or not. The numbers choose among whatever the telegram

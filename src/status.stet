@@ -1,14 +1,16 @@
-// The two rows below the board, which explain whatever the cursor is on.
+// The two rows below the board, which have the notice, or else explain whatever the cursor is on.
 import extra/tui { Run }
-import ./board { describe_saving }
 import ./choice { Choice }
 import ./desk { Desk }
 import ./styles
 import ./telegram { Telegram }
 import ./tiles
+import ./wording { saving_in_color }
 
 pub fn of(desk: Desk) -> List<Run> {
-  if not desk.notice.is_empty() { return [Run { text: desk.notice, style: styles.notice }] }
+  if desk.notice is some(notice) {
+    return [Run { text: wording.describe(notice, desk.telegram), style: styles.notice }]
+  }
 
   match desk.mode {
     :browsing => browsing(desk)
@@ -40,7 +42,7 @@ fn browsing(desk: Desk) -> List<Run> {
   // The meaning comes last, since a long one may not fit.
   advice: List<Run> = [
     Run { text: "{name} " },
-    describe_saving(desk.telegram.worth(number)),
+    saving_in_color(desk.telegram.worth(number)),
     Run { text: ". " },
     Run { text: keys, style: styles.muted },
   ]
@@ -65,7 +67,7 @@ fn selecting(desk: Desk) -> List<Run> {
     Run {
       text: "{move.run.size} tiles in {move.places.size.with_noun("place", "places")}. A code ",
     },
-    describe_saving(desk.telegram.saving(move)),
+    saving_in_color(desk.telegram.saving(move)),
     Run { text: "." },
   ]
 }
@@ -87,7 +89,7 @@ fn choosing(telegram: Telegram, choice: Choice, is_blocked: Bool) -> List<Run> {
 
   [
     Run { text: "{name}: {move.places.size} × {move.run.size - 1}d saved, {cost}: " },
-    describe_saving(telegram.saving(move)),
+    saving_in_color(telegram.saving(move)),
     Run { text: ".\n{advice}" },
   ]
 }

@@ -72,3 +72,11 @@ pub const bold = Style { bold: true }
 pub const muted = Style { dim: true }
 pub const key = Style { color: :cyan, bold: true }
 pub const notice = Style { color: :yellow }
+
+pub fn saving(pennies: Int) -> Style {
+  match pennies.sign() {
+    1 => Style { color: :green }
+    0 => Style { color: :yellow }
+    else => Style { color: :red }
+  }
+}

@@ -97,7 +97,7 @@ fn book_screen(edit app: App) {
 
 fn receipt_screen(edit app: App) {
   receipt.show(app.round())
-  if not app.round().desk.notice.is_empty() {
+  if app.round().desk.notice is not none {
     ui.column(padding: (1, 0), () => ui.styled_text(status.of(app.round().desk)))
   }
 
