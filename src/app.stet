@@ -110,10 +110,7 @@ pub fn App.move_cursor(edit self, motion: Motion) {
 }
 
 // Does something at the player's own desk.
-pub fn App.act(edit self, action: Action) {
-  edit round = @rounds[@current]
-  round.desk.apply(action, round.puzzle.hers)
-}
+pub fn App.act(edit self, action: Action) { @rounds[@current].desk.apply(action) }
 
 // Comes before every key, which is none if it isn't a character. A notice lasts until the next key,
 // and so does a warning, unless that's the same key again.
@@ -158,6 +155,16 @@ pub fn App.send(edit self) {
   edit round = @rounds[@current]
   round.score.add_bill(round.desk.telegram.bill())
   @screen = :receipt
+}
+
+pub fn App.ask_for_hint(edit self) {
+  edit round = @rounds[@current]
+  round.desk.ask_for_hint(round.puzzle.hers)
+}
+
+pub fn App.ask_for_opinion(edit self) {
+  edit round = @rounds[@current]
+  round.desk.ask_for_opinion(round.puzzle.hers)
 }
 
 // If this help would cost a star, the first request only gets a warning, and the second pays.

@@ -28,7 +28,7 @@ fn desks_while_coding(telegram: Telegram, start: u8, size: u8, ticks: [Bool]) ->
 
   var desk = Desk(telegram), desks = List<Desk>()
   for action in actions {
-    desk.apply(action, telegram)
+    desk.apply(action)
     desks.push(desk)
   }
 

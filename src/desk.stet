@@ -16,7 +16,7 @@ pub type Direction = back | forward
 // A way to move the cursor.
 pub type Motion = step(Direction) | jump(Direction) | switch_section | move_to(Place)
 
-// Everything that the player can do at the desk.
+// What the player can do at the desk alone. Asking a rival for advice has methods of its own.
 pub type Action =
   | move_cursor(Motion)
   | start_selection
@@ -30,8 +30,6 @@ pub type Action =
   | wipe
   | undo
   | redo
-  | ask_for_hint
-  | ask_for_opinion
 
 pub type Mode =
   | browsing
@@ -77,9 +75,8 @@ pub fn Desk.new(take telegram: Telegram) -> Desk {
   Desk { telegram }
 }
 
-// `hers` is the postmistress's telegram for the same message.
-pub fn Desk.apply(edit self, action: Action, hers: Telegram) {
-  // Looking around, choosing, canceling and asking for advice never cost the player anything.
+pub fn Desk.apply(edit self, action: Action) {
+  // Looking around, choosing and canceling never cost the player anything.
   claim if action is not (:confirm | :spell_out | :strike | :stretch(_) | :wipe | :undo | :redo) {
     identical(@telegram, old @telegram)
   }
@@ -103,8 +100,6 @@ pub fn Desk.apply(edit self, action: Action, hers: Telegram) {
     :wipe => @wipe()
     :undo => @undo()
     :redo => @redo()
-    :ask_for_hint => @ask_for_hint(hers)
-    :ask_for_opinion => @ask_for_opinion(hers)
   }
 }
 
@@ -475,7 +470,7 @@ fn Desk.set_up(edit self, advice: Advice) {
   }
 }
 
-fn Desk.ask_for_hint(edit self, hers: Telegram) {
+pub fn Desk.ask_for_hint(edit self, hers: Telegram) {
   claim identical(@telegram, old @telegram)
   claim if clerk.hint(old @telegram) is some(given) { is_set_up_for(self, given.advice()) }
 
@@ -488,7 +483,9 @@ fn Desk.ask_for_hint(edit self, hers: Telegram) {
   @notice = :hint(hint)
 }
 
-fn Desk.ask_for_opinion(edit self, hers: Telegram) {
+pub fn Desk.ask_for_opinion(edit self, hers: Telegram) {
+  claim identical(@telegram, old @telegram)
+
   if has_reached(@telegram, hers) {
     @notice = :nothing_to_teach
     return
@@ -499,7 +496,7 @@ fn Desk.ask_for_opinion(edit self, hers: Telegram) {
   @opinion = given
 }
 
-// Sets the postmistress's next step up. It isn't an Action, since the app has to charge for it.
+// Sets the postmistress's next step up. The app has to charge for it first.
 pub fn Desk.teach(edit self, hers: Telegram) {
   claim identical(@telegram, old @telegram)
   claim if lesson.next(old @telegram, hers) is some(given) {

@@ -24,7 +24,7 @@ test "the key that the postmistress names takes just the step that she counted o
     desk.teach(hers)
     expect desk.telegram == expected
     advice.follow(edit expected, given.step)
-    desk.apply(named_action(notice_on(desk)), hers)
+    desk.apply(named_action(notice_on(desk)))
     expect desk.telegram == expected
   }
 }
@@ -47,7 +47,7 @@ test "any stretch keeps the cursor on its tile, says what it saved, and is undon
     for side in Side.all {
       var desk = Desk { telegram, cursor: place }
       before = copy desk
-      desk.apply(:stretch(side), telegram)
+      desk.apply(:stretch(side))
       if desk.telegram == telegram {
         expect not notice_on(desk).is_empty() and not notice_on(desk).contains("saves")
         expect Desk { ..desk, notice: none } == before
@@ -62,9 +62,9 @@ test "any stretch keeps the cursor on its tile, says what it saved, and is undon
       expect if side is :left { now.1 == then.1 } else { now.0 == then.0 }
 
       after = copy desk
-      desk.apply(:undo, telegram)
+      desk.apply(:undo)
       expect desk.telegram == telegram and desk.cursor == place and desk.past.is_empty()
-      desk.apply(:redo, telegram)
+      desk.apply(:redo)
       expect desk == after
     }
   }
@@ -90,7 +90,7 @@ fn ruled_out(notice: Str) -> List<Action> {
 // The clerk has no hint for this telegram, so asking for one only gets his words.
 fn said_of(mine: Telegram, hers: Telegram) -> Text {
   var desk = Desk(mine)
-  desk.apply(:ask_for_hint, hers)
+  desk.ask_for_hint(hers)
   expect Desk { ..desk, notice: none } == Desk(mine)
   notice_on(desk)
 }
@@ -101,7 +101,7 @@ test "nothing that the clerk rules out saves a penny" (steps: Steps) {
   for action in ruled_out(said_of(mine, mine)) {
     for cursor in mine.places() {
       var desk = Desk { telegram: mine, cursor }
-      desk.apply(action, mine)
+      desk.apply(action)
       expect desk.telegram.bill() >= mine.bill()
     }
   }

@@ -47,7 +47,7 @@ fn expect_keys_to_act_as_named(desk: Desk) {
   for (key, action) in keys {
     name = code_named_for(key, desk) else continue
     var after = copy desk
-    after.apply(action, desk.telegram)
+    after.apply(action)
     is_refused = action is :stretch(_) and after.telegram == desk.telegram
     if not is_refused {
       expect codes_acted_on(action, desk.telegram, after.telegram) == [name]
@@ -74,7 +74,7 @@ test "a key acts on the code that the clerk's hint or the postmistress's step na
   set_time_limit(120s)
   hers = clerk.shorten(played(her_steps))
   var hinted = Desk(played(my_steps)), taught = Desk(played(my_steps))
-  if clerk.hint(hinted.telegram) is not none { hinted.apply(:ask_for_hint, hers) }
+  if clerk.hint(hinted.telegram) is not none { hinted.ask_for_hint(hers) }
   taught.teach(hers)
   expect_keys_to_act_as_named(hinted)
   expect_keys_to_act_as_named(taught)

@@ -125,8 +125,8 @@ fn browsing(edit app: App) {
   if ui.is_pressed(:char('b')) { app.previous_round() }
 
   if ui.is_pressed(:char(' ')) or ui.is_pressed(:enter) { app.act(:start_selection) }
-  if ui.is_pressed(:char('h')) { app.act(:ask_for_hint) }
-  if ui.is_pressed(:char('a')) { app.act(:ask_for_opinion) }
+  if ui.is_pressed(:char('h')) { app.ask_for_hint() }
+  if ui.is_pressed(:char('a')) { app.ask_for_opinion() }
   if ui.is_pressed(:char('t')) { app.ask_for_lesson() }
   if ui.is_pressed(:char('o')) { app.act(:spell_out) }
   if ui.is_pressed(:char('x')) { app.act(:strike) }

@@ -16,7 +16,7 @@ fn Game.asks_at_q(edit self) -> Bool {
 fn can_bring_codes_back(take desk: Desk, changes: Size) -> Bool {
   for action in List.filled(changes, Action.undo) + List.filled(changes, Action.redo) {
     if not desk.telegram.entries.is_empty() { return true }
-    desk.apply(action, desk.telegram)
+    desk.apply(action)
   }
 
   not desk.telegram.entries.is_empty()
