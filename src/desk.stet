@@ -49,9 +49,11 @@ spec fn is_choice_in(telegram: Telegram, choice: Choice) -> Bool {
   }
 }
 
+const first_tile = Place { line: :message, start: 0 }
+
 pub type Desk {
   pub readonly telegram: Telegram,
-  pub readonly cursor: Place = Place { line: :message, start: 0 },
+  pub readonly cursor: Place = first_tile,
   pub readonly mode: Mode = :browsing,
   // What the player is told about the last key, if anything.
   pub notice: Notice? = none,
@@ -426,7 +428,8 @@ fn Desk.wipe(edit self) {
   if @telegram.entries.is_empty() { return }
 
   @remember()
-  @restore(Desk(Telegram(@telegram.original)).snapshot())
+  @telegram = Telegram(@telegram.original)
+  @cursor = first_tile
   @notice = :wiped
 }
 
