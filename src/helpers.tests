@@ -1,4 +1,4 @@
-// Ways to write telegrams down in tests, and to make changes to them.
+// Ways to write telegrams and notices down in tests, and to make random changes.
 import ./desk { Desk }
 import ./telegram { Move, Place, Side, Stretch, Telegram, beside, is_clear_of }
 import ./tiles { Tile }

@@ -11,7 +11,7 @@ import ./tiles { Tile }
 // `steps_left` counts this step too.
 pub data Lesson { step: Advice, steps_left: Int }
 
-// A stretch of a line. It's counted in words, so it means the same however the line is coded.
+// A part of a line. It's counted in words, so it means the same however the line is coded.
 data Span { start: Size, end: Size }
 
 fn tile_spans(row: [Tile], from: Size = 0) -> List<Span> {

@@ -1,4 +1,4 @@
-// The game's colors, and the styles that are made of them.
+// The colors that the game mixes for itself, and the styles that its screens share.
 import extra/tui { Color, Style }
 
 // A terminal with 16 colors shows the nearest that it has, and the Linux console has no bright

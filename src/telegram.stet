@@ -166,7 +166,7 @@ pub fn Telegram.occurrences(self, run: [Tile]) -> List<Place> {
   @places().filter(place => @is_occurrence(run, place))
 }
 
-// No stretch of tiles is overlooked, wherever in its line it lies, unless it's a whole definition.
+// No run of tiles is overlooked, wherever in its line it lies, unless it's a whole definition.
 // The other claims go by `is_occurrence`, so they wouldn't notice if that missed some.
 pub proof fn no_occurrence_is_missed(telegram: Telegram, line: Line, start: Size, end: Size) {
   claim if telegram.has(line) and start < end <= telegram.tiles(line).size {
@@ -320,7 +320,8 @@ pub spec fn is_spliced(
         + before.tiles(place.line)[place.start + size..]
 }
 
-// Swaps `size` tiles for others that mean the same. This is the only way that a line changes.
+// Swaps `size` tiles for others that mean the same. Every change to a line comes through here,
+// except that `stretch` writes them all again.
 fn Telegram.splice(edit self, place: Place, size: Size, others: [Tile]) {
   proved require @has(place.line) and place.start + size <= @tiles(place.line).size
   proved require meaning(others) == meaning(@tiles(place.line)[place.start..place.start + size])

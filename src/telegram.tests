@@ -186,7 +186,7 @@ test "a stretch can't leave another code as a second name for this one" {
   expect after_stretch(telegram, in_entry(0, 0), :right) == "second_name(0)"
 }
 
-// A stretch as the ticket words it, on the labels of each line. It's none if the neighbor can't go
+// A plain model of a stretch, on the labels of each line. It's none if the neighbor can't go
 // from beside every tile of the code, or if that would leave a definition with only one tile.
 fn model_stretch(printed: Str, name: Str, side: Side, neighbor: Str) -> List<Text>? {
   if name == neighbor { return none }

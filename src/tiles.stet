@@ -1,6 +1,6 @@
 // The tiles that a message and its codebook are made of.
 
-// A code remembers the words that it was made to stand for. telegram.stet proves that looking its
+// A code remembers the words that it stands for. telegram.stet proves that looking its
 // number up in the codebook leads to those same words.
 pub data Code { number: Size, words: Frozen<List<Text>> } where words.value.size >= 2
 

@@ -34,7 +34,7 @@ fn Desk.step(edit self, direction: Direction) {
   if stops.get(if direction is :back { at - 1 } else { at + 1 }) is some(place) { @cursor = place }
 }
 
-// Goes to the start or the end of the message, or of the definition that the cursor is in.
+// Goes to the first or the last stop in the message, or in the definition that the cursor is in.
 fn Desk.jump(edit self, direction: Direction) {
   stops = @stops().filter(place => place.line == @cursor.line)
   @cursor = if direction is :back { stops[0] } else { stops[stops.size - 1] }

@@ -11,8 +11,8 @@ fn Desk.snapshot(self) -> Frozen<Snapshot> {
   Frozen.of(Snapshot { telegram: @telegram, cursor: @cursor })
 }
 
-// Comes before each change to the telegram, so that it can be undone. It also drops any selection
-// or choice, whose places the change would move, and the postmistress's marks.
+// Comes before each new change to the telegram, so that it can be undone. It also drops any
+// selection or choice, whose places the change would move, and the postmistress's marks.
 fn Desk.remember(edit self) {
   @past.push(@snapshot())
   @future.clear()
