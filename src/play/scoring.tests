@@ -1,4 +1,5 @@
 // Sending a telegram, its stars, and what the postmistress's help costs.
+import ../helpers { written }
 import ../screens { in_one_line, star_count }
 import ./game { Game, by_hand, escape, home, right }
 
@@ -9,6 +10,19 @@ test "the receipt has the bill, the decoded message and the verdict" {
   expect screen.contains("A tie with the clerk.") and screen.contains("won 0")
   expect screen.contains("Message 30d + codebook 15d = 45d, or 3s 9d. In plain words it was 58d.")
   expect screen.contains("DEAR CHILD STOP THE NEW CURATE HAS TRIED TO SELL YOUR UNCLE'S TROMBONE")
+}
+
+test "the first win in README.md runs as it's shown" {
+  var game = Game()
+  for (skipped, extra_tiles, bill) in [(3, 6, 48), (4, 2, 46), (4, 2, 44)] {
+    expect game.bill_after(right.repeat(skipped) + " " + right.repeat(extra_tiles) + " \r") == bill
+  }
+
+  expect written(game.telegram()).cut_text("; ").1
+    == "BADGER = yet again STOP; COMET = the prize marrow; ACORN = the new curate has tried to sell"
+  receipt = game.screen_after("s")
+  expect star_count(receipt) == 3 and receipt.contains("You beat the clerk by 1d, and matched")
+  expect game.screen_after("\r").contains("No. 2 ")
 }
 
 test "two short codes beat the clerk's long one, and a dearer try later doesn't undo the win" {
