@@ -85,7 +85,14 @@ pub fn Telegram.lines(self) -> List<Line> {
 
 pub fn Entry.cost(self) -> Int { naming_fee + @tiles.size }
 
-pub fn Telegram.codebook_cost(self) -> Int { @entries.values().sum(entry => entry.cost()) }
+// This runs many times for each key, so it avoids `values`, which would copy every entry.
+pub fn Telegram.codebook_cost(self) -> Int {
+  claim result == @entries.size + @entries.values().sum(entry => entry.tiles.size)
+
+  var total = 0
+  for _, entry in @entries { total += entry.cost() }
+  total
+}
 
 // The tariff: a penny for each tile of the message, each code word and each tile of a definition.
 pub spec fn price(telegram: Telegram) -> Int {
