@@ -68,7 +68,7 @@ The proofs are about the game's state, and not about its keys or its screen. The
 - Each one's price is the bill for the codebook that you can open, which is for your message and can't be changed. Hers is lower than his, because every puzzle is checked for that, and one that fails is thrown away.
 - His hint never counts places that overlap, and saves at least a penny. Asking for a hint or a step ticks just its places, or goes to its code or tile.
 - Her marks are always for the telegram on your desk. She marks a code to keep just when it stands for one of her phrases, and no code before it in the series ACORN, BADGER and so on does. She never has you strike out such a code.
-- She has a step for you just when your bill is above her price, and her count of steps is exactly how many it takes to get there. That she has found a legal step is checked on every call. If she hadn't, the game would report a panic, and that key would do nothing.
+- She has a step for you just when your bill is above her price, and her count of steps is exactly how many it takes to reach her price or less. That they do reach it is only tested, and that she has found a legal step is checked on every call. If she hadn't, the game would report a panic, and that key would do nothing.
 
 ### Each move does just what it should
 

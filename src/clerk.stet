@@ -10,6 +10,11 @@ pub type Tip = encode(Move) | strike(Size)
 pub data Hint { tip: Tip, saving: Int }
 
 pub fn Hint.advice(self) -> Advice {
+  // The other claims on a hint go through this, so they wouldn't notice if it changed anything.
+  claim result.saving == @saving
+  claim if @tip is :encode(move) { result.change == :encode(move) }
+  claim if @tip is :strike(number) { result.change == :strike(number) }
+
   match @tip {
     :encode(move) => Advice { change: :encode(move), saving: @saving }
     :strike(number) => Advice { change: :strike(number), saving: @saving }

@@ -86,6 +86,7 @@ pub fn Score.would_pay_for_help(self, puzzle: Puzzle) -> Bool {
 
 pub fn Score.pay_for_help(edit self) {
   proved require not @is_helped()
+  claim @is_helped() and @best() == (old self).best()
 
   @help = :paid
 }
